@@ -1,0 +1,3 @@
+// The NAT table for one tunnel endpoint.
+
+pub module
