@@ -1,0 +1,158 @@
+// One protocol's range of outer ports, and the steps that a port can take.
+//
+//     free -> offered -> mapped -> removing -> quarantined -> offered again
+//
+// An offered port can also go back to free, or straight on to removing if its install goes wrong.
+import addr { Endpoint }
+import ./queues { Queues, Slot }
+
+pub type State =
+  | out_of_range
+  | free
+  | offered(Endpoint)
+  | mapped(Endpoint, MonotonicTime)  // The time is that of the last traffic.
+  | removing(Endpoint)  // The mapping has ended, but the device may still have its entry.
+  | quarantined(MonotonicTime)  // The time is when the port was freed.
+
+pub data Rules { first_port: u16, last_port: u16, timeout: Duration, quarantine: Duration }
+  where first_port <= last_port
+
+pub type Pool {
+  pub readonly rules: Rules,
+  queues: Queues,
+  // The inner end that last held each slot. It means nothing if the slot is free or quarantined.
+  holders: List<Endpoint>,
+  // The slot of each inner end that has an offer or a mapping.
+  slots: Map<Endpoint, Slot>,
+}
+  claim @queues.size == Int(@rules.last_port) - Int(@rules.first_port) + 1
+  claim @holders.size == @queues.size
+  claim every inner, slot in @slots {
+    slot < @queues.size and @queues.status(slot) is :offered | :mapped and @holders[slot] == inner
+  }
+  claim every slot in 0..@queues.size {
+    if @queues.status(slot) is :offered | :mapped { @slots.get(@holders[slot]) == slot }
+  }
+
+// Returns the inner end that has the use of a port, by an offer or a mapping.
+pub fn holder_of(state: State) -> Endpoint? {
+  match state {
+    :offered(inner) | :mapped(inner, _) => inner
+    :out_of_range | :free | :removing(_) | :quarantined(_) => none
+  }
+}
+
+pub fn Pool.new(rules: Rules) -> Pool {
+  claim result.rules == rules
+  claim every port: u16 {
+    result.state(port)
+      == if rules.first_port <= port <= rules.last_port { State.free } else { State.out_of_range }
+  }
+
+  size = Int(rules.last_port) - Int(rules.first_port) + 1
+  nobody = Endpoint { address: :v4(0), port: 0 }
+  Pool { rules, queues: Queues.new(size), holders: List.filled(size, nobody), slots: Map() }
+}
+
+pub fn Pool.now(self) -> MonotonicTime { @queues.now }
+
+pub fn Pool.state(self, port: u16) -> State {
+  if port < @rules.first_port or port > @rules.last_port { return :out_of_range }
+  slot = @slot(port)
+  match @queues.status(slot) {
+    :free => :free
+    :offered => :offered(@holders[slot])
+    :mapped => :mapped(@holders[slot], @queues.since(slot))
+    :removing => :removing(@holders[slot])
+    :quarantined => :quarantined(@queues.since(slot))
+  }
+}
+
+// Returns the port that's offered or mapped to this inner end.
+pub fn Pool.port_of(self, inner: Endpoint) -> u16? {
+  claim every port: u16 { (result == port) == (holder_of(@state(port)) == inner) }
+
+  @port(try @slots.get(inner))
+}
+
+// Returns a port that may be offered. Free ports go first, so that the others rest for longer.
+pub fn Pool.available(self) -> u16? {
+  claim if result is some(port) { @is_available(port) }
+  claim every port: u16 {
+    if @is_available(port) { result is not none }
+  }
+
+  if @queues.oldest(:free) is some(slot) { return @port(slot) }
+  slot = try @queues.oldest(:quarantined)
+  if @now() - @queues.since(slot) >= @rules.quarantine { @port(slot) } else { none }
+}
+
+pub fn Pool.advance(edit self, time: MonotonicTime) {
+  claim @now() == max((old self).now(), time) and @rules == old @rules
+  claim every port: u16 { @state(port) == (old self).state(port) }
+
+  @queues.advance(time)
+}
+
+pub fn Pool.offer(edit self, port: u16, inner: Endpoint) {
+  proved require @is_available(port) and @port_of(inner) is none
+  claim @state(port) == :offered(inner) and only_changed(old self, self, port)
+
+  slot = @slot(port)
+  @queues.set(slot, :offered)
+  @holders[slot] = inner
+  @slots[inner] = slot
+}
+
+pub fn Pool.abandon(edit self, port: u16) {
+  proved require @state(port) is :offered(_)
+  claim @state(port) == :free and only_changed(old self, self, port)
+
+  slot = @slot(port)
+  @queues.set(slot, :free)
+  @slots.swap_remove(@holders[slot])
+}
+
+// Records traffic, which turns an offer into a mapping or keeps a mapping alive.
+pub fn Pool.touch(edit self, port: u16) {
+  proved require holder_of(@state(port)) is not none
+  claim holder_of((old self).state(port)) is some(inner) and @state(port) == :mapped(inner, @now())
+  claim only_changed(old self, self, port)
+
+  @queues.set(@slot(port), :mapped)
+}
+
+// Takes a port from its holder. Nobody else can have it until it's released.
+pub fn Pool.revoke(edit self, port: u16) {
+  proved require holder_of(@state(port)) is not none
+  claim holder_of((old self).state(port)) is some(inner) and @state(port) == :removing(inner)
+  claim only_changed(old self, self, port)
+
+  slot = @slot(port)
+  @queues.set(slot, :removing)
+  @slots.swap_remove(@holders[slot])
+}
+
+// Starts the quarantine of a revoked port, once the device is known to have no entry for it.
+pub fn Pool.release(edit self, port: u16) {
+  proved require @state(port) is :removing(_)
+  claim @state(port) == :quarantined(@now()) and only_changed(old self, self, port)
+
+  @queues.set(@slot(port), :quarantined)
+}
+
+fn Pool.slot(self, port: u16) -> Slot { port - @rules.first_port }
+
+fn Pool.port(self, slot: Slot) -> u16 { u16(@rules.first_port + slot) }
+
+// Whether a port is free, or has been in quarantine for the full time.
+pub spec fn Pool.is_available(self, port: u16) -> Bool {
+  @state(port) is :free
+    or (@state(port) is :quarantined(freed) and @now() - freed >= @rules.quarantine)
+}
+
+pub spec fn only_changed(before: Pool, after: Pool, port: u16) -> Bool {
+  after.rules == before.rules
+    and after.now() == before.now()
+    and every other: u16 { other == port or after.state(other) == before.state(other) }
+}
