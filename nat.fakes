@@ -1,13 +1,43 @@
 // A scripted device for tests. A test that says `with nat` gets a new one, and controls it through
 // the port's name, as in `nat.Device.advance(30s)`.
 
-pub shared type FakeDevice { time: MonotonicTime = MonotonicTime.distant_past() }
+// What the device does with one call.
+pub type Outcome =
+  | works
+  | refuses        // It does nothing, and answers `failed`.
+  | loses_request  // It does nothing, and the caller gets no answer.
+  | loses_reply    // It does the work, but the caller gets no answer.
+
+pub shared type FakeDevice {
+  // The entries that are on the device, in the order that they were installed.
+  pub readonly entries: List<Entry> = [],
+  // How far the clock moves during each call that changes the entries, or tries to.
+  pub latency: Duration = 0s,
+  time: MonotonicTime = MonotonicTime.distant_past(),
+  installs: Deque<Outcome> = Deque(),
+}
 
 // Moves the device's clock, which otherwise stands still.
 pub fn FakeDevice.advance(edit self, by: Duration) { @time += by }
 
+// Sets the outcomes of the next installs, after any that are scripted already. Later ones work.
+pub fn FakeDevice.script_installs(edit self, outcomes: [Outcome]) {
+  for outcome in outcomes { @installs.push_back(outcome) }
+}
+
 pub FakeDevice is Device {
   fn now(self) -> MonotonicTime { @time }
+
+  fn install(edit self, entry: Entry) -> Device.install {
+    @time += @latency
+    outcome = @installs.pop_front() else :works
+    if outcome is :works | :loses_reply { @entries.push(entry) }
+    match outcome {
+      :works => :installed
+      :refuses => :failed
+      :loses_request | :loses_reply => :malformed
+    }
+  }
 }
 
 with Device = replaceable(FakeDevice {})

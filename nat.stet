@@ -4,7 +4,7 @@
 pub module
 
 import addr { Addr, Endpoint }
-import ./internal/pool { Pool, Rules }
+import ./internal/pool { Pool, Rules, State }
 
 // Each protocol has the whole range of ports to itself. For ICMP, the port is the query's id.
 pub type Protocol = tcp | udp | icmp
@@ -12,9 +12,16 @@ pub type Protocol = tcp | udp | icmp
 // The inner end of a connection.
 pub data Flow { address: Addr, port: u16, protocol: Protocol }
 
-// The tunnel endpoint's device.
+// A forwarding entry on the device.
+pub data Entry { flow: Flow, outer_port: u16 }
+
+// The tunnel endpoint's device. The table waits for as long as a call takes, so any time limit is
+// up to the provider or the table's caller.
 pub port Device {
   now() readonly -> MonotonicTime
+
+  // Only answer `failed` if the entry certainly isn't on the device.
+  install(entry: Entry) within forever -> installed | failed
 }
 
 // The default times are those of RFC 5382 (TCP), 4787 (UDP), 5508 (ICMP) and 6888 (quarantine).
@@ -54,19 +61,35 @@ ConfigError is Shown {
 
 // Why a flow wasn't offered a port.
 pub type Refusal =
+  | already_mapped(u16)  // It has this outer port.
   | already_offered
-  | full  // Every port is in use.
+  | quarantined(Duration)  // No port is available, but one leaves quarantine after this long.
+  | full                   // Every port is in use.
 
 Refusal is Shown {
   fn text(self) -> Text {
     match self {
+      :already_mapped(outer_port) => "the flow is already mapped to port {outer_port}"
       :already_offered => "the flow already has an offer"
+      :quarantined(wait) => "no outer port leaves quarantine for another {wait}"
       :full => "every outer port is in use"
     }
   }
 }
 
-// An outer port that's held for a flow. It has to go back to the table that made it.
+// Why a confirmed offer didn't become a mapping. Either way, the flow can ask for a new offer.
+pub type InstallError = failed | no_answer
+
+InstallError is Shown {
+  fn text(self) -> Text {
+    match self {
+      :failed => "the device couldn't install the entry"
+      :no_answer => "the device didn't say whether it installed the entry"
+    }
+  }
+}
+
+// An outer port that's held for a flow, until the table that made it confirms or abandons it.
 pub unique type Offer { pub readonly flow: Flow, pub readonly outer_port: u16 } must finish
 
 // It's unique because a copy would hand out the same ports again.
@@ -92,12 +115,45 @@ fn new_pool(config: Config, protocol: Protocol) -> Pool {
 // Holds an outer port for a new flow.
 pub fn Table.offer(edit self, flow: Flow) -> Offer fails Refusal uses Device.now {
   edit ports = @pools[Int(flow.protocol)]
-  if ports.port_of(flow.inner()) is not none { fail :already_offered }
+  if ports.port_of(flow.inner()) is some(held) {
+    fail if ports.state(held) is :mapped(_, _) { :already_mapped(held) } else { :already_offered }
+  }
 
   ports.advance(Device.now())
-  outer_port = ports.available() else fail :full
+  outer_port = ports.available() else {
+    fail if ports.quarantine_left() is some(wait) { :quarantined(wait) } else { :full }
+  }
+
   ports.offer(outer_port, flow.inner())
   Offer { flow, outer_port }
+}
+
+// Installs the flow's entry on the device, and starts its timeout. Call it once the first packet
+// has gone out.
+pub fn Table.confirm(edit self, take offer: Offer) fails InstallError
+    uses Device.now, Device.install {
+  require @has_offer(offer)
+
+  Offer { flow, outer_port } = take offer
+  edit ports = @pools[Int(flow.protocol)]
+  answer = Device.install(Entry { flow, outer_port })
+
+  // The time is read afterward, so that a slow install doesn't shorten a timeout or a quarantine.
+  ports.advance(Device.now())
+  match answer {
+    :installed => ports.touch(outer_port)
+    :failed => {
+      // A reply to the first packet may be on its way, so the port has to rest.
+      ports.revoke(outer_port)
+      ports.release(outer_port)
+      fail :failed
+    }
+    :timed_out | :canceled | :malformed => {
+      // The entry may be on the device, so the port can't be released yet.
+      ports.revoke(outer_port)
+      fail :no_answer
+    }
+  }
 }
 
 // Frees an offered port at once, so only call this if no packet went out from it.
@@ -110,7 +166,28 @@ pub fn Table.abandon(edit self, take offer: Offer) uses nothing {
 
 // Whether this table is holding the offer's port for its flow. That's true of each offer it made.
 pub fn Table.has_offer(self, offer: Offer) -> Bool uses nothing {
-  @pools[Int(offer.flow.protocol)].state(offer.outer_port) == :offered(offer.flow.inner())
+  @state(offer.flow.protocol, offer.outer_port) == :offered(offer.flow.inner())
+}
+
+// Returns the port that a flow is mapped to. This doesn't count as traffic.
+pub fn Table.outer_port(self, flow: Flow) -> u16? uses nothing {
+  ports = @pools[Int(flow.protocol)]
+  held = try ports.port_of(flow.inner())
+  if ports.state(held) is :mapped(_, _) { held } else { none }
+}
+
+// Returns the flow that's mapped to an outer port. This doesn't count as traffic.
+pub fn Table.inner_flow(self, protocol: Protocol, outer_port: u16) -> Flow? uses nothing {
+  :mapped(inner, _) = @state(protocol, outer_port) else return none
+  flow_of(inner, protocol)
+}
+
+fn Table.state(self, protocol: Protocol, outer_port: u16) -> State {
+  @pools[Int(protocol)].state(outer_port)
+}
+
+fn flow_of(inner: Endpoint, protocol: Protocol) -> Flow {
+  Flow { address: inner.address, port: inner.port, protocol }
 }
 
 fn Flow.inner(self) -> Endpoint { Endpoint { address: @address, port: @port } }

@@ -25,6 +25,14 @@ fn Table.try_offer(edit self, flow: Flow) -> u16 {
   outer_port
 }
 
+// Offers a flow a port and confirms it.
+fn Table.open(edit self, flow: Flow) -> u16 {
+  offer = @offer(flow)
+  outer_port = offer.outer_port
+  @confirm(take offer)
+  outer_port
+}
+
 // Returns why a flow is refused, or none if it isn't.
 fn Table.refusal(edit self, flow: Flow) -> Refusal? {
   _ = @try_offer(flow) catch refusal { return refusal }
@@ -52,11 +60,12 @@ test "an open offer holds its port, for its protocol only" {
   table.abandon(take offer)
 }
 
-test "an abandoned port is free at once" {
+test "an abandoned port is free at once, and never reaches the device" {
   var table = table_of(1)
   expect table.try_offer(flow_from(1)) == 4000
   expect table.try_offer(flow_from(2)) == 4000
   expect table.try_offer(flow_from(1)) == 4000
+  expect Device.install never called
 }
 
 test "a table doesn't recognize another's offer" {
@@ -64,4 +73,49 @@ test "a table doesn't recognize another's offer" {
   offer = table.offer(flow_from(1))
   expect table.has_offer(offer) and not other.has_offer(offer)
   table.abandon(take offer)
+}
+
+test "a flow is mapped and installed only once it's confirmed" {
+  var table = table_of(2)
+  offer = table.offer(flow_from(1))
+  expect table.outer_port(flow_from(1)) is none and table.inner_flow(:udp, 4000) is none
+  expect Device.entries.is_empty()
+
+  table.confirm(take offer)
+  expect table.outer_port(flow_from(1)) == 4000 and table.inner_flow(:udp, 4000) == flow_from(1)
+  expect table.inner_flow(:tcp, 4000) is none and table.inner_flow(:udp, 80) is none
+  expect Device.entries == [Entry { flow: flow_from(1), outer_port: 4000 }]
+  expect table.refusal(flow_from(1)) == :already_mapped(4000)
+}
+
+test "flows that differ in any part get their own mappings" {
+  var table = table_of(3)
+  expect table.open(flow_from(1)) == 4000
+  expect table.open(Flow { ..flow_from(1), port: 5001 }) == 4001
+  expect table.open(Flow { ..flow_from(1), address: :v6(0xfd00 << 32, 1) }) == 4002
+  expect table.open(flow_from(1, :icmp)) == 4000
+}
+
+test "a failed install rests its port for the full quarantine, from when it failed" {
+  var table = table_of(1)
+  Device.latency = 3s
+  Device.script_installs([:refuses])
+  expect table.open(flow_from(1)) fails InstallError.failed
+  expect table.outer_port(flow_from(1)) is none
+  expect table.refusal(flow_from(1)) == :quarantined(10s)
+
+  Device.advance(10s - 1us)
+  expect table.refusal(flow_from(2)) == :quarantined(1us)
+  Device.advance(1us)
+  expect table.open(flow_from(2)) == 4000
+}
+
+test "an install with no answer keeps its port from everyone" {
+  var table = table_of(1)
+  Device.install.answer_next(each(:timed_out, :canceled, :malformed))
+  expect table.open(flow_from(1)) fails InstallError.no_answer
+
+  Device.advance(24h)
+  expect table.outer_port(flow_from(1)) is none
+  expect table.refusal(flow_from(2)) == :full
 }

@@ -87,6 +87,12 @@ pub fn Pool.available(self) -> u16? {
   if @now() - @queues.since(slot) >= @rules.quarantine { @port(slot) } else { none }
 }
 
+// Returns how much longer the port that was freed first has to rest.
+pub fn Pool.quarantine_left(self) -> Duration? {
+  slot = try @queues.oldest(:quarantined)
+  @rules.quarantine - (@now() - @queues.since(slot))
+}
+
 pub fn Pool.advance(edit self, time: MonotonicTime) {
   claim @now() == max((old self).now(), time) and @rules == old @rules
   claim every port: u16 { @state(port) == (old self).state(port) }
