@@ -11,10 +11,11 @@ pub type Outcome =
 pub shared type FakeDevice {
   // The entries that are on the device, in the order that they were installed.
   pub readonly entries: List<Entry> = [],
-  // How far the clock moves during each call that changes the entries, or tries to.
+  // How far the clock moves during each call that installs or removes an entry, or tries to.
   pub latency: Duration = 0s,
   time: MonotonicTime = MonotonicTime.distant_past(),
   installs: Deque<Outcome> = Deque(),
+  removals: Deque<Outcome> = Deque(),
 }
 
 // Moves the device's clock, which otherwise stands still.
@@ -23,6 +24,11 @@ pub fn FakeDevice.advance(edit self, by: Duration) { @time += by }
 // Sets the outcomes of the next installs, after any that are scripted already. Later ones work.
 pub fn FakeDevice.script_installs(edit self, outcomes: [Outcome]) {
   for outcome in outcomes { @installs.push_back(outcome) }
+}
+
+// The same, for removals.
+pub fn FakeDevice.script_removals(edit self, outcomes: [Outcome]) {
+  for outcome in outcomes { @removals.push_back(outcome) }
 }
 
 pub FakeDevice is Device {
@@ -34,6 +40,17 @@ pub FakeDevice is Device {
     if outcome is :works | :loses_reply { @entries.push(entry) }
     match outcome {
       :works => :installed
+      :refuses => :failed
+      :loses_request | :loses_reply => :malformed
+    }
+  }
+
+  fn remove(edit self, entry: Entry) -> Device.remove {
+    @time += @latency
+    outcome = @removals.pop_front() else :works
+    if outcome is :works | :loses_reply { @entries.retain(other => other != entry) }
+    match outcome {
+      :works => :removed
       :refuses => :failed
       :loses_request | :loses_reply => :malformed
     }

@@ -22,6 +22,10 @@ pub port Device {
 
   // Only answer `failed` if the entry certainly isn't on the device.
   install(entry: Entry) within forever -> installed | failed
+
+  // Remove the entry that matches in both flow and port. If there's none, answer `removed` too. An
+  // install that got no answer mustn't take effect after this.
+  remove(entry: Entry) within forever -> removed | failed
 }
 
 // The default times are those of RFC 5382 (TCP), 4787 (UDP), 5508 (ICMP) and 6888 (quarantine).
@@ -89,6 +93,12 @@ InstallError is Shown {
   }
 }
 
+// What a call of `expire` did.
+pub data Sweep {
+  expired: Int,    // How many mappings it ended.
+  unremoved: Int,  // How many ports stay out of use, since the device may still have their entries.
+}
+
 // An outer port that's held for a flow, until the table that made it confirms or abandons it.
 pub unique type Offer { pub readonly flow: Flow, pub readonly outer_port: u16 } must finish
 
@@ -149,7 +159,7 @@ pub fn Table.confirm(edit self, take offer: Offer) fails InstallError
       fail :failed
     }
     :timed_out | :canceled | :malformed => {
-      // The entry may be on the device, so the port can't be released yet.
+      // The entry may be on the device, so the port has to wait for `expire` to remove it.
       ports.revoke(outer_port)
       fail :no_answer
     }
@@ -167,6 +177,69 @@ pub fn Table.abandon(edit self, take offer: Offer) uses nothing {
 // Whether this table is holding the offer's port for its flow. That's true of each offer it made.
 pub fn Table.has_offer(self, offer: Offer) -> Bool uses nothing {
   @state(offer.flow.protocol, offer.outer_port) == :offered(offer.flow.inner())
+}
+
+// Records a packet from inside. Returns the flow's outer port, or none if it has no mapping.
+pub fn Table.refresh(edit self, flow: Flow) -> u16? uses Device.now {
+  outer_port = try @outer_port(flow)
+  @record_traffic(flow.protocol, outer_port)
+  outer_port
+}
+
+// Records a packet from outside. Returns the flow that it's for, or none if the port has no
+// mapping.
+pub fn Table.refresh_inbound(edit self, protocol: Protocol, outer_port: u16) -> Flow?
+    uses Device.now {
+  flow = try @inner_flow(protocol, outer_port)
+  @record_traffic(protocol, outer_port)
+  flow
+}
+
+fn Table.record_traffic(edit self, protocol: Protocol, outer_port: u16) {
+  proved require @state(protocol, outer_port) is :mapped(_, _)
+
+  edit ports = @pools[Int(protocol)]
+  ports.advance(Device.now())
+  ports.touch(outer_port)
+}
+
+// Ends every mapping that has been idle for its whole timeout, and removes its entry. It also tries
+// again to remove each entry that's left over from earlier. Call it every few seconds.
+pub fn Table.expire(edit self) -> Sweep uses Device.now, Device.remove {
+  // All mappings are judged before the first wait, since traffic can't be recorded during one.
+  now = Device.now()
+  var expired = 0, unremoved = 0
+  for edit ports in @pools {
+    ports.advance(now)
+    expired += ports.revoke_idle()
+  }
+
+  for protocol in Protocol.all {
+    unremoved += remove_revoked(edit @pools[Int(protocol)], protocol)
+  }
+
+  Sweep { expired, unremoved }
+}
+
+// Tries to remove the entry of each revoked port, and returns how many may still be there.
+fn remove_revoked(edit ports: Pool, protocol: Protocol) -> Int {
+  var unremoved = 0
+  for outer_port in ports.revoked() {
+    if not remove_entry(edit ports, protocol, outer_port) { unremoved += 1 }
+  }
+
+  unremoved
+}
+
+// Asks the device to remove a revoked port's entry. The quarantine starts once that's done.
+fn remove_entry(edit ports: Pool, protocol: Protocol, outer_port: u16) -> Bool {
+  :removing(inner) = ports.state(outer_port) else panic("the port has been revoked")
+  answer = Device.remove(Entry { flow: flow_of(inner, protocol), outer_port })
+  if answer is not :removed { return false }
+
+  ports.advance(Device.now())
+  ports.release(outer_port)
+  true
 }
 
 // Returns the port that a flow is mapped to. This doesn't count as traffic.

@@ -1,7 +1,7 @@
 with nat
 
 // A flow from the inside host 10.0.0.`host`.
-fn flow_from(host: u8, protocol: Protocol = :udp) -> Flow {
+fn flow_from(host: Int, protocol: Protocol = :udp) -> Flow {
   Flow { address: :v4(0x0a00_0000 + u32(host)), port: 5000, protocol }
 }
 
@@ -118,4 +118,93 @@ test "an install with no answer keeps its port from everyone" {
   Device.advance(24h)
   expect table.outer_port(flow_from(1)) is none
   expect table.refusal(flow_from(2)) == :full
+}
+
+test "a mapping expires at exactly its protocol's timeout" {
+  (protocol, timeout) = each((Protocol.tcp, 60s), (Protocol.udp, 30s), (Protocol.icmp, 5s))
+  var table = table_of(1)
+  _ = table.open(flow_from(1, protocol))
+
+  Device.advance(timeout - 1us)
+  expect table.expire() == Sweep { expired: 0, unremoved: 0 }
+  Device.advance(1us)
+  expect table.expire() == Sweep { expired: 1, unremoved: 0 }
+  expect table.refresh(flow_from(1, protocol)) is none and Device.entries.is_empty()
+  expect table.refusal(flow_from(2, protocol)) == :quarantined(10s)
+}
+
+test "traffic either way restarts the timeout, and a lookup doesn't" {
+  var table = table_of(3)
+  for host in 1..=3 { _ = table.open(flow_from(host)) }
+
+  Device.advance(29s)
+  expect table.refresh(flow_from(1)) == 4000
+  expect table.refresh_inbound(:udp, 4001) == flow_from(2)
+  expect table.outer_port(flow_from(3)) == 4002 and table.inner_flow(:udp, 4002) == flow_from(3)
+
+  Device.advance(29s)
+  expect table.expire().expired == 1
+  expect Device.entries.map(entry => entry.outer_port) == [4000, 4001]
+}
+
+test "traffic saves a mapping that's past its timeout but hasn't been expired" {
+  var table = table_of(1)
+  _ = table.open(flow_from(1))
+  Device.advance(1h)
+  expect table.refresh(flow_from(1)) == 4000
+  expect table.expire().expired == 0
+}
+
+test "traffic doesn't confirm an offer" {
+  var table = table_of(1)
+  offer = table.offer(flow_from(1))
+  expect table.refresh(flow_from(1)) is none and table.refresh_inbound(:udp, 4000) is none
+  table.abandon(take offer)
+}
+
+test "a quarantine starts only when the device has removed the entry" {
+  var table = table_of(2)
+  for host in 1..=2 { _ = table.open(flow_from(host)) }
+  Device.advance(30s)
+  Device.script_removals([each(Outcome.refuses, :loses_request, :loses_reply)])
+  expect table.expire() == Sweep { expired: 2, unremoved: 1 }
+
+  Device.advance(20s)
+  expect table.open(flow_from(3)) == 4001
+  expect table.refusal(flow_from(4)) == :full
+
+  Device.latency = 3s
+  expect table.expire() == Sweep { expired: 0, unremoved: 0 }
+  expect table.refusal(flow_from(4)) == :quarantined(10s)
+  expect Device.entries == [Entry { flow: flow_from(3), outer_port: 4001 }]
+}
+
+test "expire clears up after an install that got no answer" {
+  var table = table_of(1)
+  Device.script_installs([each(Outcome.loses_request, :loses_reply)])
+  expect table.open(flow_from(1)) fails InstallError.no_answer
+  expect table.expire() == Sweep { expired: 0, unremoved: 0 }
+  expect Device.entries.is_empty() and table.refusal(flow_from(1)) == :quarantined(10s)
+}
+
+test "a slow removal doesn't run down another mapping's timeout" {
+  var table = table_of(1)
+  _ = table.open(flow_from(1, :tcp))
+  Device.advance(60s)
+  _ = table.open(flow_from(1, :icmp))
+  Device.latency = 6s
+  expect table.expire().expired == 1
+}
+
+test "a clock that jumps back shortens no timeout or quarantine" {
+  var table = table_of(2)
+  Device.advance(1h)
+  _ = table.open(flow_from(1))
+  Device.advance(-1h)
+  expect table.refresh(flow_from(1)) == 4000
+  Device.script_installs([:refuses])
+  expect table.open(flow_from(2)) fails InstallError.failed
+
+  Device.advance(1h + 9s)
+  expect table.expire().expired == 0 and table.refusal(flow_from(2)) == :quarantined(1s)
 }

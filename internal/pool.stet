@@ -93,6 +93,15 @@ pub fn Pool.quarantine_left(self) -> Duration? {
   @rules.quarantine - (@now() - @queues.since(slot))
 }
 
+// Returns the port of the mapping that has been idle longest, if that has reached its timeout.
+pub fn Pool.longest_idle(self) -> u16? {
+  slot = try @queues.oldest(:mapped)
+  if @now() - @queues.since(slot) >= @rules.timeout { @port(slot) } else { none }
+}
+
+// Returns the ports that have been revoked but not released, in the order that they were revoked.
+pub fn Pool.revoked(self) -> List<u16> { @queues.members(:removing).map(slot => @port(slot)) }
+
 pub fn Pool.advance(edit self, time: MonotonicTime) {
   claim @now() == max((old self).now(), time) and @rules == old @rules
   claim every port: u16 { @state(port) == (old self).state(port) }
@@ -137,6 +146,17 @@ pub fn Pool.revoke(edit self, port: u16) {
   slot = @slot(port)
   @queues.set(slot, :removing)
   @slots.swap_remove(@holders[slot])
+}
+
+// Revokes the port of every mapping that has reached its timeout, and returns how many there were.
+pub fn Pool.revoke_idle(edit self) -> Int {
+  var count = 0
+  while @longest_idle() is some(port) {
+    @revoke(port)
+    count += 1
+  }
+
+  count
 }
 
 // Starts the quarantine of a revoked port, once the device is known to have no entry for it.
