@@ -68,7 +68,8 @@ pub type Refusal =
   | already_mapped(u16)  // It has this outer port.
   | already_offered
   | quarantined(Duration)  // No port is available, but one leaves quarantine after this long.
-  | full                   // Every port is in use.
+  | eviction_failed  // The device may still have the evicted entry, so `expire` will try again.
+  | full  // Every port is in use, and no mapping has reached its timeout.
 
 Refusal is Shown {
   fn text(self) -> Text {
@@ -76,6 +77,7 @@ Refusal is Shown {
       :already_mapped(outer_port) => "the flow is already mapped to port {outer_port}"
       :already_offered => "the flow already has an offer"
       :quarantined(wait) => "no outer port leaves quarantine for another {wait}"
+      :eviction_failed => "the device didn't remove the evicted mapping's entry"
       :full => "every outer port is in use"
     }
   }
@@ -122,14 +124,21 @@ fn new_pool(config: Config, protocol: Protocol) -> Pool {
   Pool.new(Rules { first_port, last_port, timeout: config.timeout(protocol), quarantine })
 }
 
-// Holds an outer port for a new flow.
-pub fn Table.offer(edit self, flow: Flow) -> Offer fails Refusal uses Device.now {
+// Holds an outer port for a new flow. If none is available, this first evicts the protocol's
+// longest idle mapping, provided that it has reached its timeout. An evicted port rests like any
+// other, so unless the quarantine is 0, expect `:quarantined` and ask again later.
+pub fn Table.offer(edit self, flow: Flow) -> Offer fails Refusal uses Device.now, Device.remove {
   edit ports = @pools[Int(flow.protocol)]
   if ports.port_of(flow.inner()) is some(held) {
     fail if ports.state(held) is :mapped(_, _) { :already_mapped(held) } else { :already_offered }
   }
 
   ports.advance(Device.now())
+  if ports.available() is none and ports.longest_idle() is some(idle) {
+    ports.revoke(idle)
+    if not remove_entry(edit ports, flow.protocol, idle) { fail :eviction_failed }
+  }
+
   outer_port = ports.available() else {
     fail if ports.quarantine_left() is some(wait) { :quarantined(wait) } else { :full }
   }

@@ -208,3 +208,60 @@ test "a clock that jumps back shortens no timeout or quarantine" {
   Device.advance(1h + 9s)
   expect table.expire().expired == 0 and table.refusal(flow_from(2)) == :quarantined(1s)
 }
+
+test "a full range evicts the mapping that has been idle longest, and rests its port" {
+  var table = table_of(3)
+  for host in 1..=3 {
+    _ = table.open(flow_from(host))
+    Device.advance(1s)
+  }
+
+  _ = table.refresh(flow_from(1))
+  Device.advance(1h)
+  expect table.refusal(flow_from(4)) == :quarantined(10s)
+  expect Device.entries.map(entry => entry.flow) == [flow_from(1), flow_from(3)]
+
+  Device.advance(10s)
+  expect table.open(flow_from(4)) == 4001
+  expect Device.remove.calls.size == 1
+}
+
+test "with no quarantine, the evicted port is offered at once" {
+  var table = table_of(1, quarantine: 0s)
+  _ = table.open(flow_from(1))
+  Device.advance(30s - 1us)
+  expect table.refusal(flow_from(2)) == :full
+  expect Device.remove never called
+
+  Device.advance(1us)
+  expect table.open(flow_from(2)) == 4000
+  expect Device.entries == [Entry { flow: flow_from(2), outer_port: 4000 }]
+}
+
+test "of mappings that have been idle equally long, the first to fall quiet goes" {
+  var table = table_of(2, quarantine: 0s)
+  for host in 1..=2 { _ = table.open(flow_from(host)) }
+  _ = table.refresh(flow_from(1))
+  Device.advance(30s)
+  expect table.open(flow_from(3)) == 4001
+}
+
+test "nothing is evicted while a port is free, or for another protocol's sake" {
+  var table = table_of(2)
+  _ = table.open(flow_from(1, :icmp))
+  _ = table.open(flow_from(1))
+  Device.advance(29s)
+  expect table.open(flow_from(2, :icmp)) == 4001
+  expect table.open(flow_from(2)) == 4001
+  expect table.refusal(flow_from(3)) == :full
+  expect Device.remove never called
+}
+
+test "an entry that won't come off the device doesn't block the next eviction" {
+  var table = table_of(2, quarantine: 0s)
+  for host in 1..=2 { _ = table.open(flow_from(host)) }
+  Device.advance(30s)
+  Device.script_removals([each(Outcome.refuses, :loses_request, :loses_reply)])
+  expect table.refusal(flow_from(3)) == :eviction_failed
+  expect table.open(flow_from(3)) == 4001
+}
