@@ -1,0 +1,217 @@
+// Runs generated steps on a table and on a slow model that's written from SPEC.md and NOTES.md.
+import nat { Config, Device, Entry, Flow, Offer, Outcome, Protocol, Refusal, Sweep, Table }
+import random
+
+with nat
+
+const ports: List<u16> = [4000, 4001, 4002]
+
+type Host = Int where 0 <= it < 6
+
+type Step =
+  | offer(Host, Protocol, Outcome)  // The outcome is that of any eviction.
+  | confirm(Outcome)  // This finishes the oldest open offer, and `abandon` the newest.
+  | abandon
+  | refresh(Host, Protocol)
+  | refresh_inbound(Host, Protocol)
+  | expire(Outcome)  // Every removal has this outcome.
+  | wait(u8)
+
+data Timed { entry: Entry, at: Duration }
+
+type Model {
+  quarantine: Duration,
+  now: Duration = 0s,
+  offers: List<Entry> = [],
+  live: List<Timed> = [],  // In the order of their last traffic.
+  unremoved: List<Entry> = [],
+  freed: List<Timed> = [],
+}
+
+table timeout(protocol: Protocol) -> Duration {
+  :tcp  => 12s
+  :udp  => 6s
+  :icmp => 2s
+}
+
+fn Model.waits(self, protocol: Protocol) -> List<(u16, Duration)> {
+  @freed
+    .filter(rest => rest.entry.flow.protocol == protocol and @now < rest.at + @quarantine)
+    .map(rest => (rest.entry.outer_port, rest.at + @quarantine - @now))
+}
+
+fn Model.available(self, protocol: Protocol) -> List<u16> {
+  held = @offers + @unremoved + @live.map(mapping => mapping.entry)
+  ports.filter(port => {
+    not held.any(entry => entry.flow.protocol == protocol and entry.outer_port == port)
+      and not @waits(protocol).any(wait => wait.0 == port)
+  })
+}
+
+fn Model.idle(self) -> List<Timed> {
+  @live.filter(mapping => @now >= mapping.at + timeout(mapping.entry.flow.protocol))
+}
+
+fn Model.outer_port(self, flow: Flow) -> u16? {
+  @live.first_where(mapping => mapping.entry.flow == flow)?.entry.outer_port
+}
+
+fn Model.record_traffic(edit self, entry: Entry) {
+  @live.retain(mapping => mapping.entry != entry)
+  @live.push(Timed { entry, at: @now })
+}
+
+fn Model.remove(edit self, entry: Entry, outcome: Outcome) {
+  @live.retain(mapping => mapping.entry != entry)
+  @unremoved.retain(other => other != entry)
+  if outcome is :works { @freed.push(Timed { entry, at: @now }) } else { @unremoved.push(entry) }
+  Device.script_removals([outcome])
+}
+
+// Makes any eviction that a request calls for, and returns why the request has to be refused.
+fn Model.request(edit self, flow: Flow, outcome: Outcome) -> Refusal? {
+  if @outer_port(flow) is some(port) { return :already_mapped(port) }
+  if @offers.any(entry => entry.flow == flow) { return :already_offered }
+
+  idle = @idle().filter(mapping => mapping.entry.flow.protocol == flow.protocol)
+  if @available(flow.protocol).is_empty() and idle.min_by(mapping => mapping.at) is some(oldest) {
+    @remove(oldest.entry, outcome)
+    if outcome is not :works { return :eviction_failed }
+  }
+
+  if not @available(flow.protocol).is_empty() { return none }
+  wait = @waits(flow.protocol).map(each_wait => each_wait.1).min() else return :full
+  :quarantined(wait)
+}
+
+fn flow_from(host: Host, protocol: Protocol) -> Flow {
+  Flow { address: :v4(u32(host / 2)), port: u16(host % 2), protocol }
+}
+
+fn take_step(edit table: Table, edit offers: List<Offer>, edit model: Model, step: Step) {
+  match step {
+    :offer(host, protocol, outcome) => {
+      flow = flow_from(host, protocol)
+      expected = model.request(flow, outcome)
+      offer = table.offer(flow) catch refusal {
+        expect expected == refusal
+        return
+      }
+
+      expect expected is none and offer.flow == flow
+      expect model.available(protocol).has(offer.outer_port)
+      model.offers.push(Entry { flow, outer_port: offer.outer_port })
+      offers.push(take offer)
+    }
+    :confirm(outcome) => if not offers.is_empty() {
+      entry = model.offers.remove(0)
+      Device.script_installs([outcome])
+      match outcome {
+        :works => {
+          table.confirm(offers.remove(0))
+          model.record_traffic(entry)
+        }
+        :refuses => {
+          expect table.confirm(offers.remove(0)) fails :failed
+          model.freed.push(Timed { entry, at: model.now })
+        }
+        :loses_request | :loses_reply => {
+          expect table.confirm(offers.remove(0)) fails :no_answer
+          model.unremoved.push(entry)
+        }
+      }
+    }
+    :abandon => if offers.pop() is some(offer) {
+      table.abandon(take offer)
+      _ = model.offers.pop()
+    }
+    :refresh(host, protocol) => {
+      flow = flow_from(host, protocol)
+      expect table.refresh(flow) == model.outer_port(flow)
+      if model.outer_port(flow) is some(outer_port) {
+        model.record_traffic(Entry { flow, outer_port })
+      }
+    }
+    :refresh_inbound(pick, protocol) => {
+      port = u16(3999 + pick)
+      found = model.live
+        .map(mapping => mapping.entry)
+        .filter(entry => entry.flow.protocol == protocol and entry.outer_port == port)
+      expect table.refresh_inbound(protocol, port) == found.first()?.flow
+      for entry in found { model.record_traffic(entry) }
+    }
+    :expire(outcome) => {
+      idle = model.idle().map(mapping => mapping.entry)
+      for entry in model.unremoved + idle { model.remove(entry, outcome) }
+      expect table.expire() == Sweep { expired: idle.size, unremoved: model.unremoved.size }
+    }
+    :wait(seconds) => {
+      model.now += Int(seconds) * 1s
+      Device.advance(Int(seconds) * 1s)
+    }
+  }
+}
+
+fn expect_agreement(table: Table, model: Model) {
+  for protocol in Protocol.all {
+    for host in 0..6 {
+      flow = flow_from(host, protocol)
+      expect table.outer_port(flow) == model.outer_port(flow)
+    }
+  }
+
+  // The device forwards every live mapping, has nothing that's been forgotten, and never has two
+  // entries for a port.
+  live = model.live.map(mapping => mapping.entry)
+  entries = Device.entries
+  expect live.all(entry => entries.has(entry))
+  expect entries.all(entry => live.has(entry) or model.unremoved.has(entry))
+  expect Set.of(entries.map(entry => (entry.flow.protocol, entry.outer_port))).size == entries.size
+}
+
+fn compare(steps: [Step], quarantine: Duration) {
+  var model = Model { quarantine }, offers = List<Offer>()
+  var table = Table.new(Config {
+    first_port: 4000,
+    last_port: 4002,
+    tcp_timeout: timeout(:tcp),
+    udp_timeout: timeout(:udp),
+    icmp_timeout: timeout(:icmp),
+    quarantine,
+  }) catch _ {
+    panic("the config is valid")
+  }
+
+  for step in steps {
+    take_step(edit table, edit offers, edit model, step) catch e { panic("unexpected: {e}") }
+    expect_agreement(table, model)
+  }
+
+  for offer in take offers { table.abandon(take offer) }
+}
+
+test "a table agrees with the model" (steps: List<Step>, seconds: u8) {
+  compare(steps, Int(seconds) * 1s)
+}
+
+// Generated lists are short and seldom fill a range. These runs are long, and mostly ask for ports.
+test "a table agrees with the model under pressure" (seed: u64) {
+  var rng = random.new(seed)
+  quarantine = rng.below(4) * 1s
+  compare(List.filled_by(300, _ => busy_step(edit rng)), quarantine)
+}
+
+fn busy_step(edit rng: random.Rng) -> Step {
+  host = rng.below(6)
+  protocol = if rng.below(2) == 0 { Protocol.udp } else { Protocol.all[rng.below(3)] }
+  outcome = if rng.below(2) == 0 { Outcome.works } else { Outcome.all[rng.below(4)] }
+  match rng.below(24) {
+    0..=8 => :offer(host, protocol, outcome)
+    9..=13 => :confirm(outcome)
+    14 => :abandon
+    15..=16 => :refresh(host, protocol)
+    17..=18 => :refresh_inbound(host, protocol)
+    19 => :expire(outcome)
+    else => :wait(u8(rng.below(4)))
+  }
+}
