@@ -4,7 +4,7 @@
 pub module
 
 import addr { Addr, Endpoint }
-import ./internal/pool { Pool, Rules, State }
+import ./internal/pool { Pool, Rules, State, does_no_harm }
 
 // Each protocol has the whole range of ports to itself. For ICMP, the port is the query's id.
 pub type Protocol = tcp | udp | icmp
@@ -106,8 +106,23 @@ pub unique type Offer { pub readonly flow: Flow, pub readonly outer_port: u16 } 
 
 // It's unique because a copy would hand out the same ports again.
 pub unique type Table { pub readonly config: Config, pools: [Pool; 3] }
+  claim @config.first_port <= @config.last_port and @config.quarantine >= 0s
+  claim every protocol: Protocol { @pools[Int(protocol)].rules == rules_for(@config, protocol) }
+  claim every pub method {
+    @config == old @config and every protocol: Protocol {
+      does_no_harm(old @pools[Int(protocol)], @pools[Int(protocol)])
+    }
+  }
 
 pub fn Table.new(config: Config = Config {}) -> Table fails ConfigError uses nothing {
+  claim succeeds
+    == (0 < config.first_port <= config.last_port
+      and config.quarantine >= 0s
+      and config.tcp_timeout > 0s
+      and config.udp_timeout > 0s
+      and config.icmp_timeout > 0s)
+  claim if succeeds { result.config == config }
+
   if config.first_port == 0 { fail :port_zero }
   if config.last_port < config.first_port { fail :empty_range }
   if config.quarantine < 0s { fail :negative_quarantine }
@@ -115,13 +130,15 @@ pub fn Table.new(config: Config = Config {}) -> Table fails ConfigError uses not
     if config.timeout(protocol) <= 0s { fail :timeout_not_positive(protocol) }
   }
 
-  pools = [new_pool(config, :tcp), new_pool(config, :udp), new_pool(config, :icmp)]
-  Table { config, pools }
+  tcp = Pool.new(rules_for(config, :tcp))
+  udp = Pool.new(rules_for(config, :udp))
+  icmp = Pool.new(rules_for(config, :icmp))
+  Table { config, pools: [tcp, udp, icmp] }
 }
 
-fn new_pool(config: Config, protocol: Protocol) -> Pool {
+fn rules_for(config: Config, protocol: Protocol) -> Rules {
   Config { first_port, last_port, quarantine, .. } = config
-  Pool.new(Rules { first_port, last_port, timeout: config.timeout(protocol), quarantine })
+  Rules { first_port, last_port, timeout: config.timeout(protocol), quarantine }
 }
 
 // Holds an outer port for a new flow. If none is available, this first evicts the protocol's
@@ -232,8 +249,14 @@ pub fn Table.expire(edit self) -> Sweep uses Device.now, Device.remove {
 
 // Tries to remove the entry of each revoked port, and returns how many may still be there.
 fn remove_revoked(edit ports: Pool, protocol: Protocol) -> Int {
+  claim only_released(old ports, ports)
+
   var unremoved = 0
-  for outer_port in ports.revoked() {
+  revoked = ports.revoked()
+  for at, outer_port in revoked {
+    invariant only_released(old ports, ports)
+    invariant every i in at..revoked.size { ports.state(revoked[i]) is :removing(_) }
+
     if not remove_entry(edit ports, protocol, outer_port) { unremoved += 1 }
   }
 
@@ -242,6 +265,14 @@ fn remove_revoked(edit ports: Pool, protocol: Protocol) -> Int {
 
 // Asks the device to remove a revoked port's entry. The quarantine starts once that's done.
 fn remove_entry(edit ports: Pool, protocol: Protocol, outer_port: u16) -> Bool {
+  proved require ports.state(outer_port) is :removing(_)
+  claim ports.rules == old ports.rules and ports.now() >= (old ports).now()
+  claim ports.state(outer_port)
+    == if result { State.quarantined(ports.now()) } else { (old ports).state(outer_port) }
+  claim every other: u16 {
+    other == outer_port or ports.state(other) == (old ports).state(other)
+  }
+
   :removing(inner) = ports.state(outer_port) else panic("the port has been revoked")
   answer = Device.remove(Entry { flow: flow_of(inner, protocol), outer_port })
   if answer is not :removed { return false }
@@ -273,3 +304,13 @@ fn flow_of(inner: Endpoint, protocol: Protocol) -> Flow {
 }
 
 fn Flow.inner(self) -> Endpoint { Endpoint { address: @address, port: @port } }
+
+// Nothing has changed, except that time has passed and some revoked ports have begun to rest.
+spec fn only_released(before: Pool, after: Pool) -> Bool {
+  after.rules == before.rules and after.now() >= before.now() and every port: u16 {
+    after.state(port) == before.state(port)
+      or (before.state(port) is :removing(_)
+        and after.state(port) is :quarantined(freed)
+        and freed >= before.now())
+  }
+}

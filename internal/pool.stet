@@ -95,12 +95,26 @@ pub fn Pool.quarantine_left(self) -> Duration? {
 
 // Returns the port of the mapping that has been idle longest, if that has reached its timeout.
 pub fn Pool.longest_idle(self) -> u16? {
+  claim if result is some(port) { @is_idle(port) }
+  claim every other: u16 {
+    if @is_idle(other) { result is not none }
+  }
+
+  claim if result is some(port) { @has_oldest_traffic(port) }
+
   slot = try @queues.oldest(:mapped)
   if @now() - @queues.since(slot) >= @rules.timeout { @port(slot) } else { none }
 }
 
 // Returns the ports that have been revoked but not released, in the order that they were revoked.
-pub fn Pool.revoked(self) -> List<u16> { @queues.members(:removing).map(slot => @port(slot)) }
+pub fn Pool.revoked(self) -> List<u16> {
+  claim every port in result { @state(port) is :removing(_) }
+  claim every i in 0..result.size {
+    every j in 0..i { result[i] != result[j] }
+  }
+
+  @queues.members(:removing).map(slot => @port(slot))
+}
 
 pub fn Pool.advance(edit self, time: MonotonicTime) {
   claim @now() == max((old self).now(), time) and @rules == old @rules
@@ -150,8 +164,16 @@ pub fn Pool.revoke(edit self, port: u16) {
 
 // Revokes the port of every mapping that has reached its timeout, and returns how many there were.
 pub fn Pool.revoke_idle(edit self) -> Int {
+  claim @rules == old @rules and @now() == (old self).now()
+  claim every port: u16 {
+    not @is_idle(port) and only_revoked_if_idle(old self, self, port)
+  }
+
   var count = 0
   while @longest_idle() is some(port) {
+    invariant @rules == old @rules and @now() == (old self).now()
+    invariant every other: u16 { only_revoked_if_idle(old self, self, other) }
+
     @revoke(port)
     count += 1
   }
@@ -181,4 +203,54 @@ pub spec fn only_changed(before: Pool, after: Pool, port: u16) -> Bool {
   after.rules == before.rules
     and after.now() == before.now()
     and every other: u16 { other == port or after.state(other) == before.state(other) }
+}
+
+// Whether a port's mapping has gone without traffic for its whole timeout.
+pub spec fn Pool.is_idle(self, port: u16) -> Bool {
+  @state(port) is :mapped(_, last_traffic) and @now() - last_traffic >= @rules.timeout
+}
+
+// Whether a port is mapped, and no other mapping has been idle for longer.
+pub spec fn Pool.has_oldest_traffic(self, port: u16) -> Bool {
+  @state(port) is :mapped(_, last_traffic) and every other: u16 {
+    if @state(other) is :mapped(_, other_traffic) { last_traffic <= other_traffic }
+  }
+}
+
+spec fn only_revoked_if_idle(before: Pool, after: Pool, port: u16) -> Bool {
+  after.state(port) == before.state(port)
+    or (before.is_idle(port)
+      and before.state(port) is :mapped(inner, _)
+      and after.state(port) == :removing(inner))
+}
+
+// What has to be true across any call of a table, whatever the call is for.
+pub spec fn does_no_harm(before: Pool, after: Pool) -> Bool {
+  after.now() >= before.now() and every port: u16 {
+    next = after.state(port)
+    match before.state(port) {
+      // A mapping with traffic inside its timeout is kept. One that ends doesn't skip quarantine.
+      :mapped(inner, last_traffic) => if next is :mapped(holder, traffic) {
+        holder == inner and traffic >= last_traffic
+      } else {
+        after.now() - last_traffic >= before.rules.timeout
+          and (next == :removing(inner)
+            or began_to_rest(next, before.now())
+            or (next is :offered(_) and before.rules.quarantine == 0s))
+      }
+      :removing(inner) => next == :removing(inner) or began_to_rest(next, before.now())
+      // A port leaves quarantine only when the full time has passed.
+      :quarantined(freed) => next == :quarantined(freed)
+        or (next is :offered(_) and after.now() - freed >= before.rules.quarantine)
+      // An offered port never passes straight to another flow.
+      :offered(inner) => holder_of(next) is none or holder_of(next) == inner
+      :free => next is :free | :offered(_)
+      :out_of_range => next is :out_of_range
+    }
+  }
+}
+
+// Whether a port is in a quarantine that isn't dated before this time.
+spec fn began_to_rest(state: State, earliest: MonotonicTime) -> Bool {
+  state is :quarantined(freed) and freed >= earliest
 }

@@ -82,9 +82,21 @@ pub fn Queues.members(self, status: Status) -> List<Slot> {
     if @status(slot) == status { result.has(slot) }
   }
 
+  claim every i in 0..result.size {
+    every j in 0..i { result[i] != result[j] }
+  }
+
   var slots = List<Slot>(), at = Int(@nodes[@size + Int(status)].next)
   while at < @size {
     invariant 0 <= at < @nodes.size and @nodes[at].status == status
+    invariant every i in 0..slots.size {
+      every j in 0..i { slots[i] != slots[j] }
+    }
+
+    invariant every slot in slots {
+      at >= @size or @nodes[slot].rank.value < @nodes[at].rank.value
+    }
+
     invariant every slot in slots { slot < @size and @status(slot) == status }
     invariant every slot in 0..@size {
       if @status(slot) == status {
