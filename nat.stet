@@ -106,12 +106,18 @@ pub unique type Offer { pub readonly flow: Flow, pub readonly outer_port: u16 } 
 
 // It's unique because a copy would hand out the same ports again.
 pub unique type Table { pub readonly config: Config, pools: [Pool; 3] }
-  claim @config.first_port <= @config.last_port and @config.quarantine >= 0s
-  claim every protocol: Protocol { @pools[Int(protocol)].rules == rules_for(@config, protocol) }
+  claim @config.quarantine >= 0s
+  claim @pool(:tcp).rules.timeout == @config.tcp_timeout
+  claim @pool(:udp).rules.timeout == @config.udp_timeout
+  claim @pool(:icmp).rules.timeout == @config.icmp_timeout
+  claim every ports in @pools {
+    ports.rules.first_port == @config.first_port
+      and ports.rules.last_port == @config.last_port
+      and ports.rules.quarantine == @config.quarantine
+  }
   claim every pub method {
-    @config == old @config and every protocol: Protocol {
-      does_no_harm(old @pools[Int(protocol)], @pools[Int(protocol)])
-    }
+    @config == old @config
+      and every protocol: Protocol { does_no_harm((old self).pool(protocol), @pool(protocol)) }
   }
 
 pub fn Table.new(config: Config = Config {}) -> Table fails ConfigError uses nothing {
@@ -145,6 +151,40 @@ fn rules_for(config: Config, protocol: Protocol) -> Rules {
 // longest idle mapping, provided that it has reached its timeout. An evicted port rests like any
 // other, so unless the quarantine is 0, expect `:quarantined` and ask again later.
 pub fn Table.offer(edit self, flow: Flow) -> Offer fails Refusal uses Device.now, Device.remove {
+  spec before = (old self).pool(flow.protocol)
+  spec is_new = before.port_of(flow.inner()) is none
+
+  claim if succeeds { is_new and result.flow == flow and @has_offer(result) }
+  claim if succeeds { @config.first_port <= result.outer_port <= @config.last_port }
+
+  // A new flow is never refused while a port is available, and `:full` means that none is idle.
+  claim if fails and is_new {
+    every port: u16 { not @pool(flow.protocol).is_available(port) }
+  }
+
+  claim if fails :full {
+    every port: u16 { not @pool(flow.protocol).is_idle(port) }
+  }
+
+  // A mapping is evicted only if no port was available, and then it's the one idle longest.
+  claim Device.remove.calls.size <= 1
+  claim every port: u16 {
+    if before.state(port) is :mapped(_, _) and @state(flow.protocol, port) != before.state(port) {
+      before.has_oldest_traffic(port) and every other: u16 { not before.is_available(other) }
+    }
+  }
+
+  claim before Device.remove(entry) {
+    (old self).outer_port(entry.flow) == entry.outer_port
+      and entry.flow.protocol == flow.protocol
+      and before.has_oldest_traffic(entry.outer_port)
+  }
+
+  claim every Device.remove(entry) returned _ { @outer_port(entry.flow) is none }
+  claim waits_for_removals(before, @pool(flow.protocol), flow.protocol)
+  claim keeps_device_time(before, @pool(flow.protocol))
+  claim @only_changed_for(old self, flow.protocol)
+
   edit ports = @pools[Int(flow.protocol)]
   if ports.port_of(flow.inner()) is some(held) {
     fail if ports.state(held) is :mapped(_, _) { :already_mapped(held) } else { :already_offered }
@@ -169,6 +209,23 @@ pub fn Table.offer(edit self, flow: Flow) -> Offer fails Refusal uses Device.now
 pub fn Table.confirm(edit self, take offer: Offer) fails InstallError
     uses Device.now, Device.install {
   require @has_offer(offer)
+  spec entry = Entry { flow: old offer.flow, outer_port: old offer.outer_port }
+  spec before = (old self).pool(entry.flow.protocol)
+
+  claim Device.install.calls.size == 1 and Device.install(entry) called
+  claim succeeds == Device.install returned :installed
+  claim @state(entry.flow.protocol, entry.outer_port)
+    == if succeeds {
+      State.mapped(entry.flow.inner(), @pool(entry.flow.protocol).now())
+    } else if Device.install returned :failed {
+      State.quarantined(@pool(entry.flow.protocol).now())
+    } else {
+      State.removing(entry.flow.inner())
+    }
+
+  claim after Device.install(_) returned _ { Device.now called }
+  claim keeps_device_time(before, @pool(entry.flow.protocol))
+  claim @only_changed_at(old self, entry.flow.protocol, entry.outer_port)
 
   Offer { flow, outer_port } = take offer
   edit ports = @pools[Int(flow.protocol)]
@@ -195,6 +252,8 @@ pub fn Table.confirm(edit self, take offer: Offer) fails InstallError
 // Frees an offered port at once, so only call this if no packet went out from it.
 pub fn Table.abandon(edit self, take offer: Offer) uses nothing {
   require @has_offer(offer)
+  claim @state(old offer.flow.protocol, old offer.outer_port) == :free
+  claim @only_changed_at(old self, old offer.flow.protocol, old offer.outer_port)
 
   Offer { flow, outer_port } = take offer
   @pools[Int(flow.protocol)].abandon(outer_port)
@@ -207,6 +266,9 @@ pub fn Table.has_offer(self, offer: Offer) -> Bool uses nothing {
 
 // Records a packet from inside. Returns the flow's outer port, or none if it has no mapping.
 pub fn Table.refresh(edit self, flow: Flow) -> u16? uses Device.now {
+  claim result == (old self).outer_port(flow)
+  claim if result is some(port) { @has_recorded(old self, flow, port) }
+
   outer_port = try @outer_port(flow)
   @record_traffic(flow.protocol, outer_port)
   outer_port
@@ -216,6 +278,9 @@ pub fn Table.refresh(edit self, flow: Flow) -> u16? uses Device.now {
 // mapping.
 pub fn Table.refresh_inbound(edit self, protocol: Protocol, outer_port: u16) -> Flow?
     uses Device.now {
+  claim result == (old self).inner_flow(protocol, outer_port)
+  claim if result is some(found) { @has_recorded(old self, found, outer_port) }
+
   flow = try @inner_flow(protocol, outer_port)
   @record_traffic(protocol, outer_port)
   flow
@@ -232,6 +297,17 @@ fn Table.record_traffic(edit self, protocol: Protocol, outer_port: u16) {
 // Ends every mapping that has been idle for its whole timeout, and removes its entry. It also tries
 // again to remove each entry that's left over from earlier. Call it every few seconds.
 pub fn Table.expire(edit self) -> Sweep uses Device.now, Device.remove {
+  claim every protocol: Protocol {
+    waits_for_removals((old self).pool(protocol), @pool(protocol), protocol)
+  }
+
+  // It never removes a live mapping's entry, and never makes up a time.
+  claim every Device.remove(entry) returned _ {
+    @inner_flow(entry.flow.protocol, entry.outer_port) is none
+  }
+
+  claim every protocol: Protocol { has_given_time((old self).pool(protocol), @pool(protocol)) }
+
   // All mappings are judged before the first wait, since traffic can't be recorded during one.
   now = Device.now()
   var expired = 0, unremoved = 0
@@ -249,12 +325,16 @@ pub fn Table.expire(edit self) -> Sweep uses Device.now, Device.remove {
 
 // Tries to remove the entry of each revoked port, and returns how many may still be there.
 fn remove_revoked(edit ports: Pool, protocol: Protocol) -> Int {
-  claim only_released(old ports, ports)
+  claim only_released(old ports, ports) and waits_for_removals(old ports, ports, protocol)
+  claim has_given_time(old ports, ports)
+  claim every Device.remove(entry) returned _ {
+    entry.flow.protocol == protocol and (old ports).state(entry.outer_port) is :removing(_)
+  }
 
   var unremoved = 0
   revoked = ports.revoked()
   for at, outer_port in revoked {
-    invariant only_released(old ports, ports)
+    invariant only_released(old ports, ports) and waits_for_removals(old ports, ports, protocol)
     invariant every i in at..revoked.size { ports.state(revoked[i]) is :removing(_) }
 
     if not remove_entry(edit ports, protocol, outer_port) { unremoved += 1 }
@@ -305,6 +385,10 @@ fn flow_of(inner: Endpoint, protocol: Protocol) -> Flow {
 
 fn Flow.inner(self) -> Endpoint { Endpoint { address: @address, port: @port } }
 
+// The claims above are written in terms of these definitions.
+
+spec fn Table.pool(self, protocol: Protocol) -> Pool { @pools[Int(protocol)] }
+
 // Nothing has changed, except that time has passed and some revoked ports have begun to rest.
 spec fn only_released(before: Pool, after: Pool) -> Bool {
   after.rules == before.rules and after.now() >= before.now() and every port: u16 {
@@ -312,5 +396,49 @@ spec fn only_released(before: Pool, after: Pool) -> Bool {
       or (before.state(port) is :removing(_)
         and after.state(port) is :quarantined(freed)
         and freed >= before.now())
+  }
+}
+
+// A port that may have an entry stays out of use until the device says that it removed that entry.
+spec fn waits_for_removals(before: Pool, after: Pool, protocol: Protocol) -> Bool {
+  every port: u16 {
+    if before.state(port) is :mapped(inner, _) | :removing(inner) {
+      after.state(port) is :mapped(_, _) | :removing(_)
+        or Device.remove(Entry {
+          flow: flow_of(inner, protocol),
+          outer_port: port,
+        }) returned :removed
+    }
+  }
+}
+
+// The pool's time is the latest that the device has given.
+spec fn keeps_device_time(before: Pool, after: Pool) -> Bool {
+  has_given_time(before, after) and every Device.now() returned time { time <= after.now() }
+}
+
+// The pool's time hasn't moved, or has moved to one that the device gave.
+spec fn has_given_time(before: Pool, after: Pool) -> Bool {
+  after.now() == before.now() or any Device.now() returned time { after.now() == time }
+}
+
+// The flow's timeout has started again from the device's time, and no other port has changed.
+spec fn Table.has_recorded(self, before: Table, flow: Flow, port: u16) -> Bool {
+  ports = @pool(flow.protocol)
+  ports.state(port) == :mapped(flow.inner(), ports.now())
+    and Device.now called
+    and keeps_device_time(before.pool(flow.protocol), ports)
+    and @only_changed_at(before, flow.protocol, port)
+}
+
+spec fn Table.only_changed_for(self, before: Table, protocol: Protocol) -> Bool {
+  every other: Protocol {
+    other == protocol or identical(@pool(other), before.pool(other))
+  }
+}
+
+spec fn Table.only_changed_at(self, before: Table, protocol: Protocol, port: u16) -> Bool {
+  @only_changed_for(before, protocol) and every other: u16 {
+    other == port or @state(protocol, other) == before.state(protocol, other)
   }
 }

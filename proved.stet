@@ -1,0 +1,11 @@
+// Laws that compare several calls. This file is only here for its proofs.
+import ./nat { Flow, Table }
+
+pub proof fn mappings_never_share_a_port(table: Table, a: Flow, b: Flow) {
+  require a != b and a.protocol == b.protocol
+  claim table.outer_port(a) is none or table.outer_port(a) != table.outer_port(b)
+}
+
+pub proof fn lookups_agree(table: Table, flow: Flow, port: u16) {
+  claim (table.outer_port(flow) == port) == (table.inner_flow(flow.protocol, port) == flow)
+}
