@@ -3,6 +3,8 @@
 
 pub module
 
+must only panic explicitly
+
 import addr { Addr, Endpoint }
 import ./internal/pool { Pool, Rules, State, does_no_harm }
 
@@ -143,6 +145,8 @@ pub fn Table.new(config: Config = Config {}) -> Table fails ConfigError uses not
 }
 
 fn rules_for(config: Config, protocol: Protocol) -> Rules {
+  require config.first_port <= config.last_port
+
   Config { first_port, last_port, quarantine, .. } = config
   Rules { first_port, last_port, timeout: config.timeout(protocol), quarantine }
 }

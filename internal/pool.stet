@@ -156,6 +156,9 @@ pub fn Pool.revoke(edit self, port: u16) {
   proved require holder_of(@state(port)) is not none
   claim holder_of((old self).state(port)) is some(inner) and @state(port) == :removing(inner)
   claim only_changed(old self, self, port)
+  claim if (old self).state(port) is :mapped(_, _) {
+    @queues.count(:mapped) == (old self).queues.count(:mapped) - 1
+  }
 
   slot = @slot(port)
   @queues.set(slot, :removing)
@@ -169,8 +172,12 @@ pub fn Pool.revoke_idle(edit self) -> Int {
     not @is_idle(port) and only_revoked_if_idle(old self, self, port)
   }
 
+  claim 0 <= result <= 1 << 16
+
   var count = 0
   while @longest_idle() is some(port) {
+    decreases @queues.count(:mapped)
+    invariant 0 <= count == (old self).queues.count(:mapped) - @queues.count(:mapped)
     invariant @rules == old @rules and @now() == (old self).now()
     invariant every other: u16 { only_revoked_if_idle(old self, self, other) }
 
@@ -189,9 +196,17 @@ pub fn Pool.release(edit self, port: u16) {
   @queues.set(@slot(port), :quarantined)
 }
 
-fn Pool.slot(self, port: u16) -> Slot { port - @rules.first_port }
+fn Pool.slot(self, port: u16) -> Slot {
+  require @rules.first_port <= port
 
-fn Pool.port(self, slot: Slot) -> u16 { u16(@rules.first_port + slot) }
+  port - @rules.first_port
+}
+
+fn Pool.port(self, slot: Slot) -> u16 {
+  require slot < @queues.size
+
+  u16(@rules.first_port + slot)
+}
 
 // Whether a port is free, or has been in quarantine for the full time.
 pub spec fn Pool.is_available(self, port: u16) -> Bool {

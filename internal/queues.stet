@@ -87,7 +87,9 @@ pub fn Queues.members(self, status: Status) -> List<Slot> {
   }
 
   var slots = List<Slot>(), at = Int(@nodes[@size + Int(status)].next)
+  spec back = @nodes[@nodes[@size + Int(status)].previous]
   while at < @size {
+    decreases if at < @size { back.rank.value + 1 - @nodes[at].rank.value } else { 0 }
     invariant 0 <= at < @nodes.size and @nodes[at].status == status
     invariant every i in 0..slots.size {
       every j in 0..i { slots[i] != slots[j] }
@@ -119,6 +121,10 @@ pub fn Queues.set(edit self, slot: Slot, status: Status) {
   require slot < @size
   claim @size == old @size and @now == old @now
   claim @status(slot) == status and @since(slot) == @now
+  claim if (old self).status(slot) != status {
+    @count((old self).status(slot)) == (old self).count((old self).status(slot)) - 1
+  }
+
   claim every other in 0..@size {
     other == slot
       or (@status(other) == (old self).status(other) and @since(other) == (old self).since(other))
@@ -151,6 +157,12 @@ pub fn Queues.set(edit self, slot: Slot, status: Status) {
   prove every at in 0..@nodes.size { are_ordered(@nodes, @size, slot, at) }
   prove every at in 0..@nodes.size { are_ordered(@nodes, @size, at, slot) }
   prove every at in 0..@nodes.size { are_ordered(@nodes, @size, back, at) }
+}
+
+pub spec fn Queues.count(self, status: Status) -> Int {
+  claim 0 <= result <= @size
+
+  @nodes[..@size].count(node => node.status == status)
 }
 
 // The node's neighbors point back at it, and are in the same queue.
