@@ -271,7 +271,11 @@ pub fn Table.has_offer(self, offer: Offer) -> Bool uses nothing {
 // Records a packet from inside. Returns the flow's outer port, or none if it has no mapping.
 pub fn Table.refresh(edit self, flow: Flow) -> u16? uses Device.now {
   claim result == (old self).outer_port(flow)
-  claim if result is some(port) { @has_recorded(old self, flow, port) }
+  claim if result is some(port) {
+    @has_recorded(old self, flow, port)
+  } else {
+    identical(self, old self)
+  }
 
   outer_port = try @outer_port(flow)
   @record_traffic(flow.protocol, outer_port)
@@ -283,7 +287,11 @@ pub fn Table.refresh(edit self, flow: Flow) -> u16? uses Device.now {
 pub fn Table.refresh_inbound(edit self, protocol: Protocol, outer_port: u16) -> Flow?
     uses Device.now {
   claim result == (old self).inner_flow(protocol, outer_port)
-  claim if result is some(found) { @has_recorded(old self, found, outer_port) }
+  claim if result is some(found) {
+    @has_recorded(old self, found, outer_port)
+  } else {
+    identical(self, old self)
+  }
 
   flow = try @inner_flow(protocol, outer_port)
   @record_traffic(protocol, outer_port)
@@ -301,6 +309,11 @@ fn Table.record_traffic(edit self, protocol: Protocol, outer_port: u16) {
 // Ends every mapping that has been idle for its whole timeout, and removes its entry. It also tries
 // again to remove each entry that's left over from earlier. Call it every few seconds.
 pub fn Table.expire(edit self) -> Sweep uses Device.now, Device.remove {
+  // No idle mapping is left.
+  claim any Device.now() returned time {
+    every protocol: Protocol { is_all_active(@pool(protocol), time) }
+  }
+
   claim every protocol: Protocol {
     waits_for_removals((old self).pool(protocol), @pool(protocol), protocol)
   }
@@ -350,7 +363,9 @@ fn remove_revoked(edit ports: Pool, protocol: Protocol) -> Int {
 // Asks the device to remove a revoked port's entry. The quarantine starts once that's done.
 fn remove_entry(edit ports: Pool, protocol: Protocol, outer_port: u16) -> Bool {
   proved require ports.state(outer_port) is :removing(_)
-  claim ports.rules == old ports.rules and ports.now() >= (old ports).now()
+  claim after Device.remove(_) returned :removed { Device.now called }
+  claim ports.rules == old ports.rules and keeps_device_time(old ports, ports)
+  claim ports.now() >= (old ports).now()
   claim ports.state(outer_port)
     == if result { State.quarantined(ports.now()) } else { (old ports).state(outer_port) }
   claim every other: u16 {
@@ -400,6 +415,12 @@ spec fn only_released(before: Pool, after: Pool) -> Bool {
       or (before.state(port) is :removing(_)
         and after.state(port) is :quarantined(freed)
         and freed >= before.now())
+  }
+}
+
+spec fn is_all_active(ports: Pool, time: MonotonicTime) -> Bool {
+  every port: u16 {
+    if ports.state(port) is :mapped(_, last_traffic) { time - last_traffic < ports.rules.timeout }
   }
 }
 

@@ -108,7 +108,7 @@ pub fn Pool.longest_idle(self) -> u16? {
 
 // Returns the ports that have been revoked but not released, in the order that they were revoked.
 pub fn Pool.revoked(self) -> List<u16> {
-  claim every port in result { @state(port) is :removing(_) }
+  claim every port: u16 { result.has(port) == (@state(port) is :removing(_)) }
   claim every i in 0..result.size {
     every j in 0..i { result[i] != result[j] }
   }
