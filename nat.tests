@@ -1,3 +1,5 @@
+import tasks
+
 with nat
 
 // A flow from the inside host 10.0.0.`host`.
@@ -264,4 +266,41 @@ test "an entry that won't come off the device doesn't block the next eviction" {
   Device.script_removals([each(Outcome.refuses, :loses_request, :loses_reply)])
   expect table.refusal(flow_from(3)) == :eviction_failed
   expect table.open(flow_from(3)) == 4001
+}
+
+test "a sweep that runs out of time leaves its entries for the next one" {
+  var table = table_of(2)
+  for host in 1..=2 { _ = table.open(flow_from(host)) }
+  Device.advance(30s)
+  sweep = tasks.limit_waits(1s, () => {
+    _ = tasks.sleep(2s)
+    table.expire()
+  })
+
+  expect sweep == Sweep { expired: 2, unremoved: 2 } and Device.entries.size == 2
+  expect table.expire() == Sweep { expired: 0, unremoved: 0 } and Device.entries.is_empty()
+}
+
+test "lost calls and replies neither double up a port nor leak one" {
+  var table = table_of(2, quarantine: 0s)
+
+  // No table could notice an install that lands after its own removal, so `Device` forbids that.
+  simulate(except: [:late_request], () => {
+    for host in 1..=6 {
+      _ = table.open(flow_from(host)) catch _ { 0 }
+      expect Set.of(Device.entries.map(entry => entry.outer_port)).size == Device.entries.size
+      Device.advance(20s)
+      if host % 3 == 0 { _ = table.expire() }
+    }
+  })
+
+  Device.advance(30s)
+  expect table.expire().unremoved == 0 and Device.entries.is_empty()
+  expect table.open(flow_from(7)) != table.open(flow_from(8))
+}
+
+test "failures say what went wrong" {
+  expect "{ConfigError.timeout_not_positive(:udp)}" == "udp_timeout has to be more than 0"
+  expect "{Refusal.quarantined(1.5s)}" == "no outer port leaves quarantine for another 1.5s"
+  expect "{InstallError.failed}" == "the device couldn't install the entry"
 }
