@@ -1,0 +1,83 @@
+// Takes every port of every protocol through a mapping, traffic, eviction, reuse and expiry, and
+// prints how long each stage took.
+import nat { Config, Device, Entry, Flow, Protocol, Refusal, Table }
+
+const port_count = 65_535
+const flow_count = 3 * port_count
+
+type CountingDevice { time: MonotonicTime, entries: Int = 0 }
+
+CountingDevice is Device {
+  fn now(self) -> MonotonicTime { @time }
+
+  fn install(edit self, _entry: Entry) -> Device.install {
+    @entries += 1
+    :installed
+  }
+
+  fn remove(edit self, _entry: Entry) -> Device.remove {
+    @entries -= 1
+    :removed
+  }
+}
+
+data Wrong { stage: Text }
+
+fn nth_flow(n: Int) -> Flow {
+  Flow { address: :v4(u32(n / 3000)), port: u16(n / 3 % 1000), protocol: Protocol.all[n % 3] }
+}
+
+fn open(edit table: Table, flow: Flow) -> u16 {
+  offer = table.offer(flow)
+  outer_port = offer.outer_port
+  table.confirm(take offer)
+  outer_port
+}
+
+// Runs a step once for each flow, and fails unless they all return true.
+fn stage<E>(name: Str, step: fn(Int) -> Bool fails E) {
+  start = Clock.monotonic()
+  for n in 0..flow_count {
+    if not step(n) { fail Wrong { stage: name } }
+  }
+
+  Console.print("{name}: {(Clock.monotonic() - start).micros() * 1000 / flow_count} ns each")
+}
+
+// Visits every flow once, in an order that jumps around.
+fn scattered(n: Int) -> Int { (n / 3 * 7919 % port_count) * 3 + n % 3 }
+
+fn main() {
+  var table = Table.new(Config { first_port: 1 })
+  var device = CountingDevice { time: Clock.monotonic() }
+  with Device = edit device {
+    stage("open", n => open(edit table, nth_flow(n)) == n / 3 + 1)
+    stage("refresh", n => table.refresh(nth_flow(scattered(n))) == u16(scattered(n) / 3 + 1))
+    stage("refuse", n => {
+      _ = open(edit table, nth_flow(flow_count + n)) catch Refusal.full { return true }
+      false
+    })
+  }
+
+  device.time += 3h
+  with Device = edit device {
+    stage("evict", n => {
+      _ = open(edit table, nth_flow(flow_count + n)) catch Refusal.quarantined(_) {
+        return table.outer_port(nth_flow(scattered(n))) is none
+      }
+
+      false
+    })
+  }
+
+  device.time += 2m
+  with Device = edit device {
+    stage("reuse", n => open(edit table, nth_flow(flow_count + n)) == scattered(n) / 3 + 1)
+  }
+
+  device.time += 3h
+  start = Clock.monotonic()
+  sweep = with Device = edit device { table.expire() }
+  Console.print("expire: {Clock.monotonic() - start} in all")
+  if sweep.expired != flow_count or device.entries != 0 { fail Wrong { stage: "expire" } }
+}
