@@ -173,6 +173,7 @@ pub fn Pool.revoke_idle(edit self) -> Int {
   }
 
   claim 0 <= result <= 1 << 16
+  claim terminates
 
   var count = 0
   while @longest_idle() is some(port) {

@@ -86,6 +86,8 @@ pub fn Queues.members(self, status: Status) -> List<Slot> {
     every j in 0..i { result[i] != result[j] }
   }
 
+  claim terminates
+
   var slots = List<Slot>(), at = Int(@nodes[@size + Int(status)].next)
   spec back = @nodes[@nodes[@size + Int(status)].previous]
   while at < @size {
