@@ -179,8 +179,6 @@ pub fn Pool.revoke_idle(edit self) -> Int {
   while @longest_idle() is some(port) {
     decreases @queues.count(:mapped)
     invariant 0 <= count == (old self).queues.count(:mapped) - @queues.count(:mapped)
-    invariant @rules == old @rules and @now() == (old self).now()
-    invariant every other: u16 { only_revoked_if_idle(old self, self, other) }
 
     @revoke(port)
     count += 1

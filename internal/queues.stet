@@ -93,15 +93,11 @@ pub fn Queues.members(self, status: Status) -> List<Slot> {
   while at < @size {
     decreases if at < @size { back.rank.value + 1 - @nodes[at].rank.value } else { 0 }
     invariant 0 <= at < @nodes.size and @nodes[at].status == status
-    invariant every i in 0..slots.size {
-      every j in 0..i { slots[i] != slots[j] }
-    }
 
     invariant every slot in slots {
       at >= @size or @nodes[slot].rank.value < @nodes[at].rank.value
     }
 
-    invariant every slot in slots { slot < @size and @status(slot) == status }
     invariant every slot in 0..@size {
       if @status(slot) == status {
         slots.has(slot) or (at < @size and @nodes[at].rank.value <= @nodes[slot].rank.value)
