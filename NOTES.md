@@ -15,3 +15,23 @@
 4. A freed port isn't offered until its full quarantine time has passed.
 5. An abandoned offer's port is free again at once, and the device never hears of it.
 6. A port isn't offered while the device may still have an entry for it.
+
+## Other rules
+- Each protocol has the whole range to itself, so a request never evicts another protocol's mapping.
+- A mapping is idle once exactly its timeout has passed, and a port is available once exactly its
+  quarantine has.
+- A mapping that's past its timeout lives until it's expired or evicted, and traffic before then
+  saves it.
+- Of mappings that have been idle equally long, the one whose traffic was recorded first is evicted.
+- A request that finds no port available evicts one idle mapping, even if other ports are already in
+  quarantine.
+- A flow has at most one offer or mapping, and is refused a second. An offer never times out.
+- After a failed install the port goes into quarantine, since a packet has already gone out from it.
+- If an install gets no answer, or a removal doesn't succeed, the flow has no mapping and can ask for
+  another port. The old port's quarantine starts when `expire` gets its entry removed.
+- Ports are offered in a predictable order: free ones first, lowest first to begin with, and then the
+  one that has rested longest.
+- If the device's clock goes back, the table's time stands still until the clock catches up.
+- Addresses are compared as they're given, so 10.0.0.2 and ::ffff:10.0.0.2 are different hosts.
+- A config is refused if it has port 0, an empty range, a timeout of 0 or less, or a negative
+  quarantine.

@@ -1,2 +1,100 @@
 # nat
-The NAT table for one tunnel endpoint, as a Stet package. SPEC.md says what it has to do.
+The NAT table for one tunnel endpoint, as a Stet package. It gives each inner flow an outer port, expires mappings that go quiet, and rests freed ports in quarantine before it reuses them.
+
+Add it to a program with `stet add DIR acme/nat`, where DIR is this folder. It needs no grants.
+
+## Using it
+```stet
+import acme/nat { Device, Entry, Flow, Table }
+
+// Your code for the endpoint's device. It knows the device's path, and does the writing.
+type Tunnel { name: Text }
+
+Tunnel is Device {
+  fn now(self) -> MonotonicTime { Clock.monotonic() }
+
+  fn install(self, entry: Entry) -> Device.install {
+    Console.print("{@name}: forward port {entry.outer_port} to {entry.flow.address}")
+    :installed
+  }
+
+  fn remove(self, entry: Entry) -> Device.remove {
+    Console.print("{@name}: stop forwarding port {entry.outer_port}")
+    :removed
+  }
+}
+
+// Your code for sending a packet, which returns whether it went out.
+fn send(_outer_port: u16) -> Bool { true }
+
+// Handles a packet from inside. If this fails, drop the packet and carry on.
+fn forward(edit table: Table, flow: Flow) {
+  if table.refresh(flow) is some(outer_port) {
+    _ = send(outer_port)
+    return
+  }
+
+  offer = table.offer(flow)
+  if send(offer.outer_port) { table.confirm(take offer) } else { table.abandon(take offer) }
+}
+
+fn main() {
+  var table = Table.new()
+  with Device = (Tunnel { name: "tun0" }) {
+    flow = Flow { address: :v4(0x0a00_0002), port: 5353, protocol: :udp }
+    forward(edit table, flow) catch e { Log.line("dropped a packet: {e}") }
+    _ = table.expire()  // Do this every few seconds.
+  }
+}
+```
+demo/main.stet goes on to fill a range and evict a mapping. Build it with `stet build demo/main.stet -o tmp/demo`.
+
+| Call | What it does |
+|-|-|
+| `Table.new(config)` | Makes a table. The defaults are ports 1024 to 65535, a quarantine of 2 minutes, and timeouts of 124 minutes for TCP, 5 for UDP and 1 for ICMP. |
+| `offer(flow)` | Holds a port for a new flow, or fails with a `Refusal`. Code that neither confirms nor abandons the `Offer` doesn't compile. |
+| `confirm(offer)` | Installs the entry and starts its timeout, or fails with an `InstallError`. |
+| `abandon(offer)` | Frees the port at once. |
+| `refresh(flow)`, `refresh_inbound(protocol, port)` | Record traffic, and return the mapping's other end. If the device forwards packets by itself, you still have to report them. |
+| `outer_port(flow)`, `inner_flow(protocol, port)` | Look a mapping up, without counting as traffic. |
+| `expire()` | Ends the mappings that have reached their timeouts, and retries removals that didn't work. |
+
+When no port is available, `offer` evicts the protocol's longest idle mapping, if that has reached its timeout. **The evicted port rests like any other,** so that request is still refused, with `:quarantined(wait)`, unless the quarantine is 0. Calling `expire` regularly lets ports rest before they're needed.
+
+Your device may answer `failed` to an install only if the entry certainly isn't there. It has to answer `removed` for an entry that's already gone, and mustn't let an unanswered install land after that.
+
+Each call takes constant time on average, apart from `new` and `expire`, whose work grows with the range and with the entries to remove. With all 196,605 ports mapped, a table takes about 17 MB and a refresh about 0.2 µs.
+
+## Testing your daemon
+A test that says `with nat` gets a scripted device, whose clock moves only when you say.
+```stet
+import acme/nat
+
+test "a failed install leaves nothing on the device" with nat {
+  var table = Table.new()
+  flow = Flow { address: :v4(0x0a00_0002), port: 5353, protocol: :udp }
+  Device.script_installs([:refuses, :works])
+  expect forward(edit table, flow) fails nat.InstallError.failed
+  expect Device.entries.is_empty()
+
+  forward(edit table, flow)
+  Device.advance(5m)
+  expect table.expire().expired == 1
+}
+```
+A call can also be scripted as `:loses_request` or `:loses_reply`. `script_removals` does the same for removals, and `latency` makes each install or removal move the clock.
+
+## What's proved
+Times are by the device's clock.
+- Two live mappings never share an outer port and protocol, and the two lookups always agree.
+- No call ends a mapping that has had traffic inside its timeout, and a refresh restarts that timeout. `expire` ends all the others.
+- A mapping that `offer` evicts is of the flow's protocol, and none of that protocol has been idle longer.
+- A new flow is refused only if no port is available, and is told `full` only if no mapping can be evicted.
+- A port in quarantine isn't offered until the full time has passed. A mapping that ends can't skip quarantine, and nor can a failed install.
+- An abandoned port is free at once, and the device isn't called.
+- A confirmed offer becomes a mapping exactly when the device says that it installed that entry.
+- A port that may still have an entry stays out of use until the device says that it removed that entry.
+
+These are only tested, mostly against a slow model: that `offer` evicts exactly when no port is available, that `expire` retries each leftover entry, the wait in a refusal, the counts in a `Sweep`, and the scripted device.
+
+One thing is checked at run time. Confirming or abandoning another table's offer panics, unless this table is holding the same port for the same flow. `has_offer` lets you ask first.
