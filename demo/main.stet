@@ -1,5 +1,4 @@
 // A tiny gateway with two outer ports and three hosts that want one.
-import addr
 import nat { Config, Device, Entry, Flow, Table }
 import tasks
 
@@ -45,14 +44,15 @@ fn forward(edit table: Table, flow: Flow) {
   }
 }
 
-fn udp_from(address: Str) -> Flow {
-  Flow { address: addr.parse(address) else panic("it's a literal"), port: 5353, protocol: :udp }
+// A flow from the inside host 10.0.0.`host`.
+fn udp_from(host: u8) -> Flow {
+  Flow { address: :v4(0x0a00_0000 + u32(host)), port: 5353, protocol: :udp }
 }
 
 fn main() {
-  laptop = udp_from("10.0.0.2")
-  phone = udp_from("10.0.0.3")
-  printer = udp_from("10.0.0.4")
+  laptop = udp_from(2)
+  phone = udp_from(3)
+  printer = udp_from(4)
   config = Config { first_port: 40_000, last_port: 40_001, udp_timeout: 1s, quarantine: 500ms }
   var table = Table.new(config)
 

@@ -26,7 +26,7 @@ test "the printer gets the phone's port once it has rested" {
 // This is how a daemon's own tests use the scripted device.
 test "a flow whose install fails gets another port for its next packet" with nat {
   var table = Table.new()
-  laptop = udp_from("10.0.0.2")
+  laptop = udp_from(2)
   Device.script_installs([:refuses])
   forward(edit table, laptop)
   expect Device.entries.is_empty()
