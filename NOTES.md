@@ -30,7 +30,8 @@
 - If an install gets no answer, or a removal doesn't succeed, the flow has no mapping and can ask for
   another port. The old port's quarantine starts when `expire` gets its entry removed.
 - Ports are offered in a predictable order: free ones first, lowest first to begin with, and then the
-  one that has rested longest.
+  one that has rested longest. An abandoned port goes behind the other free ones, and of ports that
+  have rested equally long, the one that was freed first goes first.
 - If the device's clock goes back, the table's time stands still until the clock catches up.
 - Addresses are compared as they're given, so 10.0.0.2 and ::ffff:10.0.0.2 are different hosts.
 - A config is refused if it has port 0, an empty range, a timeout of 0 or less, or a negative

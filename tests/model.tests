@@ -10,8 +10,8 @@ type Host = Int where 0 <= it < 6
 
 type Step =
   | offer(Host, Protocol, Outcome)  // The outcome is that of any eviction.
-  | confirm(Outcome)  // This finishes the oldest open offer, and `abandon` the newest.
-  | abandon
+  | confirm(u8, Outcome)            // The number picks one of the open offers.
+  | abandon(u8)
   | refresh(Host, Protocol)
   | refresh_inbound(Host, Protocol)
   | expire(Outcome)  // Every removal has this outcome.
@@ -22,10 +22,11 @@ data Timed { entry: Entry, at: Duration }
 type Model {
   quarantine: Duration,
   now: Duration = 0s,
+  free: List<(Protocol, u16)>,  // In the order that they became free.
   offers: List<Entry> = [],
   live: List<Timed> = [],  // In the order of their last traffic.
   unremoved: List<Entry> = [],
-  freed: List<Timed> = [],
+  resting: List<Timed> = [],  // In the order that their quarantines began.
 }
 
 table timeout(protocol: Protocol) -> Duration {
@@ -34,18 +35,14 @@ table timeout(protocol: Protocol) -> Duration {
   :icmp => 2s
 }
 
-fn Model.waits(self, protocol: Protocol) -> List<(u16, Duration)> {
-  @freed
-    .filter(rest => rest.entry.flow.protocol == protocol and @now < rest.at + @quarantine)
-    .map(rest => (rest.entry.outer_port, rest.at + @quarantine - @now))
-}
-
-fn Model.available(self, protocol: Protocol) -> List<u16> {
-  held = @offers + @unremoved + @live.map(mapping => mapping.entry)
-  ports.filter(port => {
-    not held.any(entry => entry.flow.protocol == protocol and entry.outer_port == port)
-      and not @waits(protocol).any(wait => wait.0 == port)
+// The port that a new flow gets: a free one, or else the one that has rested longest.
+fn Model.next_port(self, protocol: Protocol) -> u16? {
+  if @free.first_where(place => place.0 == protocol) is some(place) { return place.1 }
+  rested = @resting.filter(rest => {
+    rest.entry.flow.protocol == protocol and @now >= rest.at + @quarantine
   })
+
+  rested.min_by(rest => rest.at)?.entry.outer_port
 }
 
 fn Model.idle(self) -> List<Timed> {
@@ -64,7 +61,7 @@ fn Model.record_traffic(edit self, entry: Entry) {
 fn Model.remove(edit self, entry: Entry, outcome: Outcome) {
   @live.retain(mapping => mapping.entry != entry)
   @unremoved.retain(other => other != entry)
-  if outcome is :works { @freed.push(Timed { entry, at: @now }) } else { @unremoved.push(entry) }
+  if outcome is :works { @resting.push(Timed { entry, at: @now }) } else { @unremoved.push(entry) }
   Device.script_removals([outcome])
 }
 
@@ -74,15 +71,23 @@ fn Model.request(edit self, flow: Flow, outcome: Outcome) -> Refusal? {
   if @offers.any(entry => entry.flow == flow) { return :already_offered }
 
   idle = @idle().filter(mapping => mapping.entry.flow.protocol == flow.protocol)
-  if @available(flow.protocol).is_empty() and idle.min_by(mapping => mapping.at) is some(oldest) {
+  if @next_port(flow.protocol) is none and idle.min_by(mapping => mapping.at) is some(oldest) {
     @remove(oldest.entry, outcome)
     if outcome is not :works { return :eviction_failed }
   }
 
-  if not @available(flow.protocol).is_empty() { return none }
-  wait = @waits(flow.protocol).map(each_wait => each_wait.1).min() else return :full
-  :quarantined(wait)
+  if @next_port(flow.protocol) is not none { return none }
+  rest = @resting.first_where(rest => rest.entry.flow.protocol == flow.protocol) else return :full
+  :quarantined(rest.at + @quarantine - @now)
 }
+
+fn Model.hold(edit self, entry: Entry) {
+  @free.retain(place => place != place_of(entry))
+  @resting.retain(rest => place_of(rest.entry) != place_of(entry))
+  @offers.push(entry)
+}
+
+fn place_of(entry: Entry) -> (Protocol, u16) { (entry.flow.protocol, entry.outer_port) }
 
 fn flow_from(host: Host, protocol: Protocol) -> Flow {
   Flow { address: :v4(u32(host / 2)), port: u16(host % 2), protocol }
@@ -99,31 +104,33 @@ fn take_step(edit table: Table, edit offers: List<Offer>, edit model: Model, ste
       }
 
       expect expected is none and offer.flow == flow
-      expect model.available(protocol).has(offer.outer_port)
-      model.offers.push(Entry { flow, outer_port: offer.outer_port })
+      expect offer.outer_port == model.next_port(protocol)
+      model.hold(Entry { flow, outer_port: offer.outer_port })
       offers.push(take offer)
     }
-    :confirm(outcome) => if not offers.is_empty() {
-      entry = model.offers.remove(0)
+    :confirm(pick, outcome) => if not offers.is_empty() {
+      at = Int(pick) % offers.size
+      entry = model.offers.remove(at)
       Device.script_installs([outcome])
       match outcome {
         :works => {
-          table.confirm(offers.remove(0))
+          table.confirm(offers.remove(at))
           model.record_traffic(entry)
         }
         :refuses => {
-          expect table.confirm(offers.remove(0)) fails :failed
-          model.freed.push(Timed { entry, at: model.now })
+          expect table.confirm(offers.remove(at)) fails :failed
+          model.resting.push(Timed { entry, at: model.now })
         }
         :loses_request | :loses_reply => {
-          expect table.confirm(offers.remove(0)) fails :no_answer
+          expect table.confirm(offers.remove(at)) fails :no_answer
           model.unremoved.push(entry)
         }
       }
     }
-    :abandon => if offers.pop() is some(offer) {
-      table.abandon(take offer)
-      _ = model.offers.pop()
+    :abandon(pick) => if not offers.is_empty() {
+      at = Int(pick) % offers.size
+      table.abandon(offers.remove(at))
+      model.free.push(place_of(model.offers.remove(at)))
     }
     :refresh(host, protocol) => {
       flow = flow_from(host, protocol)
@@ -166,11 +173,12 @@ fn expect_agreement(table: Table, model: Model) {
   entries = Device.entries
   expect live.all(entry => entries.has(entry))
   expect entries.all(entry => live.has(entry) or model.unremoved.has(entry))
-  expect Set.of(entries.map(entry => (entry.flow.protocol, entry.outer_port))).size == entries.size
+  expect Set.of(entries.map(entry => place_of(entry))).size == entries.size
 }
 
 fn compare(steps: [Step], quarantine: Duration) {
-  var model = Model { quarantine }, offers = List<Offer>()
+  free = Protocol.all.flat_map(protocol => ports.map(port => (protocol, port)))
+  var model = Model { quarantine, free }, offers = List<Offer>()
   var table = Table.new(Config {
     first_port: 4000,
     last_port: 4002,
@@ -207,8 +215,8 @@ fn busy_step(edit rng: random.Rng) -> Step {
   outcome = if rng.below(2) == 0 { Outcome.works } else { Outcome.all[rng.below(4)] }
   match rng.below(24) {
     0..=8 => :offer(host, protocol, outcome)
-    9..=13 => :confirm(outcome)
-    14 => :abandon
+    9..=13 => :confirm(u8(rng.below(9)), outcome)
+    14 => :abandon(u8(rng.below(9)))
     15..=16 => :refresh(host, protocol)
     17..=18 => :refresh_inbound(host, protocol)
     19 => :expire(outcome)
