@@ -14,14 +14,17 @@ type Step =
   | abandon(u8)
   | refresh(Host, Protocol)
   | refresh_inbound(Host, Protocol)
-  | expire(Outcome)  // Every removal has this outcome.
+  | expire(Outcome, Outcome)  // Its removals have these outcomes in turn.
   | wait(u8)
+  | set_latency(u8)
 
 data Timed { entry: Entry, at: Duration }
 
 type Model {
   quarantine: Duration,
   now: Duration = 0s,
+  latency: Duration = 0s,
+  installed: List<Entry> = [],  // What's really on the device.
   free: List<(Protocol, u16)>,  // In the order that they became free.
   offers: List<Entry> = [],
   live: List<Timed> = [],  // In the order of their last traffic.
@@ -58,11 +61,22 @@ fn Model.record_traffic(edit self, entry: Entry) {
   @live.push(Timed { entry, at: @now })
 }
 
+fn Model.install(edit self, entry: Entry, outcome: Outcome) {
+  @now += @latency
+  if outcome is :works | :loses_reply { @installed.push(entry) }
+  match outcome {
+    :works => @record_traffic(entry)
+    :refuses => @resting.push(Timed { entry, at: @now })
+    :loses_request | :loses_reply => @unremoved.push(entry)
+  }
+}
+
 fn Model.remove(edit self, entry: Entry, outcome: Outcome) {
+  @now += @latency
+  if outcome is :works | :loses_reply { @installed.retain(other => other != entry) }
   @live.retain(mapping => mapping.entry != entry)
   @unremoved.retain(other => other != entry)
   if outcome is :works { @resting.push(Timed { entry, at: @now }) } else { @unremoved.push(entry) }
-  Device.script_removals([outcome])
 }
 
 // Makes any eviction that a request calls for, and returns why the request has to be refused.
@@ -72,6 +86,7 @@ fn Model.request(edit self, flow: Flow, outcome: Outcome) -> Refusal? {
 
   idle = @idle().filter(mapping => mapping.entry.flow.protocol == flow.protocol)
   if @next_port(flow.protocol) is none and idle.min_by(mapping => mapping.at) is some(oldest) {
+    Device.script_removals([outcome])
     @remove(oldest.entry, outcome)
     if outcome is not :works { return :eviction_failed }
   }
@@ -110,21 +125,12 @@ fn take_step(edit table: Table, edit offers: List<Offer>, edit model: Model, ste
     }
     :confirm(pick, outcome) => if not offers.is_empty() {
       at = Int(pick) % offers.size
-      entry = model.offers.remove(at)
+      model.install(model.offers.remove(at), outcome)
       Device.script_installs([outcome])
       match outcome {
-        :works => {
-          table.confirm(offers.remove(at))
-          model.record_traffic(entry)
-        }
-        :refuses => {
-          expect table.confirm(offers.remove(at)) fails :failed
-          model.resting.push(Timed { entry, at: model.now })
-        }
-        :loses_request | :loses_reply => {
-          expect table.confirm(offers.remove(at)) fails :no_answer
-          model.unremoved.push(entry)
-        }
+        :works => table.confirm(offers.remove(at))
+        :refuses => expect table.confirm(offers.remove(at)) fails :failed
+        :loses_request | :loses_reply => expect table.confirm(offers.remove(at)) fails :no_answer
       }
     }
     :abandon(pick) => if not offers.is_empty() {
@@ -147,16 +153,31 @@ fn take_step(edit table: Table, edit offers: List<Offer>, edit model: Model, ste
       expect table.refresh_inbound(protocol, port) == found.first()?.flow
       for entry in found { model.record_traffic(entry) }
     }
-    :expire(outcome) => {
-      idle = model.idle().map(mapping => mapping.entry)
-      for entry in model.unremoved + idle { model.remove(entry, outcome) }
-      expect table.expire() == Sweep { expired: idle.size, unremoved: model.unremoved.size }
-    }
+    :expire(first, second) => expire(edit table, edit model, [first, second])
     :wait(seconds) => {
       model.now += Int(seconds) * 1s
       Device.advance(Int(seconds) * 1s)
     }
+    :set_latency(seconds) => {
+      model.latency = Int(seconds) * 1s
+      Device.latency = model.latency
+    }
   }
+}
+
+fn expire(edit table: Table, edit model: Model, in_turn: [Outcome]) {
+  idle = model.idle().map(mapping => mapping.entry)
+  due = model.unremoved + idle
+  outcomes = List.filled_by(due.size, at => in_turn[at % in_turn.size])
+  Device.script_removals(outcomes)
+  earlier_calls = Device.remove.calls.size
+  sweep = table.expire()
+
+  // Each entry is tried once. No rule gives their order, so the model follows the table's.
+  tried = Device.remove.calls[earlier_calls..].map(call => call.args.entry)
+  expect tried.size == due.size and due.all(entry => tried.has(entry))
+  for at, entry in tried { model.remove(entry, outcomes[at]) }
+  expect sweep == Sweep { expired: idle.size, unremoved: model.unremoved.size }
 }
 
 fn expect_agreement(table: Table, model: Model) {
@@ -171,6 +192,7 @@ fn expect_agreement(table: Table, model: Model) {
   // entries for a port.
   live = model.live.map(mapping => mapping.entry)
   entries = Device.entries
+  expect entries == model.installed
   expect live.all(entry => entries.has(entry))
   expect entries.all(entry => live.has(entry) or model.unremoved.has(entry))
   expect Set.of(entries.map(entry => place_of(entry))).size == entries.size
@@ -213,13 +235,14 @@ fn busy_step(edit rng: random.Rng) -> Step {
   host = rng.below(6)
   protocol = if rng.below(2) == 0 { Protocol.udp } else { Protocol.all[rng.below(3)] }
   outcome = if rng.below(2) == 0 { Outcome.works } else { Outcome.all[rng.below(4)] }
-  match rng.below(24) {
+  match rng.below(25) {
     0..=8 => :offer(host, protocol, outcome)
     9..=13 => :confirm(u8(rng.below(9)), outcome)
     14 => :abandon(u8(rng.below(9)))
     15..=16 => :refresh(host, protocol)
     17..=18 => :refresh_inbound(host, protocol)
-    19 => :expire(outcome)
+    19 => :expire(outcome, Outcome.all[rng.below(4)])
+    20 => :set_latency(u8(if rng.below(2) == 0 { 0 } else { rng.below(3) }))
     else => :wait(u8(rng.below(4)))
   }
 }
