@@ -107,7 +107,12 @@ pub data Sweep {
 pub unique type Offer { pub readonly flow: Flow, pub readonly outer_port: u16 } must finish
 
 // It's unique because a copy would hand out the same ports again.
-pub unique type Table { pub readonly config: Config, pools: [Pool; 3] }
+pub unique type Table {
+  pub readonly config: Config,
+  // The latest time that the device has given. A pool is brought up to it before it's used.
+  now: MonotonicTime,
+  pools: [Pool; 3],
+}
   claim @config.quarantine >= 0s
   claim @pool(:tcp).rules.timeout == @config.tcp_timeout
   claim @pool(:udp).rules.timeout == @config.udp_timeout
@@ -117,6 +122,8 @@ pub unique type Table { pub readonly config: Config, pools: [Pool; 3] }
       and ports.rules.last_port == @config.last_port
       and ports.rules.quarantine == @config.quarantine
   }
+  claim every ports in @pools { ports.now() <= @now }
+  claim every pub method { keeps_device_time(old @now, @now) }
   claim every pub method {
     @config == old @config
       and every protocol: Protocol { does_no_harm((old self).pool(protocol), @pool(protocol)) }
@@ -141,7 +148,7 @@ pub fn Table.new(config: Config = Config {}) -> Table fails ConfigError uses not
   tcp = Pool.new(rules_for(config, :tcp))
   udp = Pool.new(rules_for(config, :udp))
   icmp = Pool.new(rules_for(config, :icmp))
-  Table { config, pools: [tcp, udp, icmp] }
+  Table { config, now: MonotonicTime.distant_past(), pools: [tcp, udp, icmp] }
 }
 
 fn rules_for(config: Config, protocol: Protocol) -> Rules {
@@ -186,7 +193,7 @@ pub fn Table.offer(edit self, flow: Flow) -> Offer fails Refusal uses Device.now
 
   claim every Device.remove(entry) returned _ { @outer_port(entry.flow) is none }
   claim waits_for_removals(before, @pool(flow.protocol), flow.protocol)
-  claim keeps_device_time(before, @pool(flow.protocol))
+  claim if is_new { @pool(flow.protocol).now() == @now }
   claim @only_changed_for(old self, flow.protocol)
 
   edit ports = @pools[Int(flow.protocol)]
@@ -194,10 +201,10 @@ pub fn Table.offer(edit self, flow: Flow) -> Offer fails Refusal uses Device.now
     fail if ports.state(held) is :mapped(_, _) { :already_mapped(held) } else { :already_offered }
   }
 
-  ports.advance(Device.now())
+  ports.advance(read_clock(edit @now))
   if ports.available() is none and ports.longest_idle() is some(idle) {
     ports.revoke(idle)
-    if not remove_entry(edit ports, flow.protocol, idle) { fail :eviction_failed }
+    if not remove_entry(edit ports, edit @now, flow.protocol, idle) { fail :eviction_failed }
   }
 
   outer_port = ports.available() else {
@@ -214,21 +221,19 @@ pub fn Table.confirm(edit self, take offer: Offer) fails InstallError
     uses Device.now, Device.install {
   require @has_offer(offer)
   spec entry = Entry { flow: old offer.flow, outer_port: old offer.outer_port }
-  spec before = (old self).pool(entry.flow.protocol)
 
   claim Device.install.calls.size == 1 and Device.install(entry) called
   claim succeeds == Device.install returned :installed
   claim @state(entry.flow.protocol, entry.outer_port)
     == if succeeds {
-      State.mapped(entry.flow.inner(), @pool(entry.flow.protocol).now())
+      State.mapped(entry.flow.inner(), @now)
     } else if Device.install returned :failed {
-      State.quarantined(@pool(entry.flow.protocol).now())
+      State.quarantined(@now)
     } else {
       State.removing(entry.flow.inner())
     }
 
   claim after Device.install(_) returned _ { Device.now called }
-  claim keeps_device_time(before, @pool(entry.flow.protocol))
   claim @only_changed_at(old self, entry.flow.protocol, entry.outer_port)
 
   Offer { flow, outer_port } = take offer
@@ -236,7 +241,7 @@ pub fn Table.confirm(edit self, take offer: Offer) fails InstallError
   answer = Device.install(Entry { flow, outer_port })
 
   // The time is read afterward, so that a slow install doesn't shorten a timeout or a quarantine.
-  ports.advance(Device.now())
+  ports.advance(read_clock(edit @now))
   match answer {
     :installed => ports.touch(outer_port)
     :failed => {
@@ -302,8 +307,14 @@ fn Table.record_traffic(edit self, protocol: Protocol, outer_port: u16) {
   proved require @state(protocol, outer_port) is :mapped(_, _)
 
   edit ports = @pools[Int(protocol)]
-  ports.advance(Device.now())
+  ports.advance(read_clock(edit @now))
   ports.touch(outer_port)
+}
+
+// Brings the table's time up to the device's, and returns it. It never goes back.
+fn read_clock(edit now: MonotonicTime) -> MonotonicTime {
+  now = max(now, Device.now())
+  now
 }
 
 // Ends every mapping that has been idle for its whole timeout, and removes its entry. It also tries
@@ -318,15 +329,13 @@ pub fn Table.expire(edit self) -> Sweep uses Device.now, Device.remove {
     waits_for_removals((old self).pool(protocol), @pool(protocol), protocol)
   }
 
-  // It never removes a live mapping's entry, and never makes up a time.
+  // It never removes a live mapping's entry.
   claim every Device.remove(entry) returned _ {
     @inner_flow(entry.flow.protocol, entry.outer_port) is none
   }
 
-  claim every protocol: Protocol { has_given_time((old self).pool(protocol), @pool(protocol)) }
-
   // All mappings are judged before the first wait, since traffic can't be recorded during one.
-  now = Device.now()
+  now = read_clock(edit @now)
   var expired = 0, unremoved = 0
   for edit ports in @pools {
     ports.advance(now)
@@ -334,16 +343,17 @@ pub fn Table.expire(edit self) -> Sweep uses Device.now, Device.remove {
   }
 
   for protocol in Protocol.all {
-    unremoved += remove_revoked(edit @pools[Int(protocol)], protocol)
+    unremoved += remove_revoked(edit @pools[Int(protocol)], edit @now, protocol)
   }
 
   Sweep { expired, unremoved }
 }
 
 // Tries to remove the entry of each revoked port, and returns how many may still be there.
-fn remove_revoked(edit ports: Pool, protocol: Protocol) -> Int {
+fn remove_revoked(edit ports: Pool, edit now: MonotonicTime, protocol: Protocol) -> Int {
+  proved require ports.now() <= now
   claim only_released(old ports, ports) and waits_for_removals(old ports, ports, protocol)
-  claim has_given_time(old ports, ports)
+  claim ports.now() <= now and keeps_device_time(old now, now)
   claim every Device.remove(entry) returned _ {
     entry.flow.protocol == protocol and (old ports).state(entry.outer_port) is :removing(_)
   }
@@ -354,18 +364,28 @@ fn remove_revoked(edit ports: Pool, protocol: Protocol) -> Int {
     invariant only_released(old ports, ports) and waits_for_removals(old ports, ports, protocol)
     invariant every i in at..revoked.size { ports.state(revoked[i]) is :removing(_) }
 
-    if not remove_entry(edit ports, protocol, outer_port) { unremoved += 1 }
+    if not remove_entry(edit ports, edit now, protocol, outer_port) { unremoved += 1 }
   }
 
   unremoved
 }
 
 // Asks the device to remove a revoked port's entry. The quarantine starts once that's done.
-fn remove_entry(edit ports: Pool, protocol: Protocol, outer_port: u16) -> Bool {
-  proved require ports.state(outer_port) is :removing(_)
+fn remove_entry(
+  edit ports: Pool,
+  edit now: MonotonicTime,
+  protocol: Protocol,
+  outer_port: u16,
+) -> Bool {
+  proved require ports.state(outer_port) is :removing(_) and ports.now() <= now
   claim after Device.remove(_) returned :removed { Device.now called }
-  claim ports.rules == old ports.rules and keeps_device_time(old ports, ports)
-  claim ports.now() >= (old ports).now()
+  claim ports.rules == old ports.rules and keeps_device_time(old now, now)
+  claim if result {
+    ports.now() == now
+  } else {
+    ports.now() == (old ports).now() and now == old now
+  }
+
   claim ports.state(outer_port)
     == if result { State.quarantined(ports.now()) } else { (old ports).state(outer_port) }
   claim every other: u16 {
@@ -376,7 +396,7 @@ fn remove_entry(edit ports: Pool, protocol: Protocol, outer_port: u16) -> Bool {
   answer = Device.remove(Entry { flow: flow_of(inner, protocol), outer_port })
   if answer is not :removed { return false }
 
-  ports.advance(Device.now())
+  ports.advance(read_clock(edit now))
   ports.release(outer_port)
   true
 }
@@ -437,22 +457,17 @@ spec fn waits_for_removals(before: Pool, after: Pool, protocol: Protocol) -> Boo
   }
 }
 
-// The pool's time is the latest that the device has given.
-spec fn keeps_device_time(before: Pool, after: Pool) -> Bool {
-  has_given_time(before, after) and every Device.now() returned time { time <= after.now() }
-}
-
-// The pool's time hasn't moved, or has moved to one that the device gave.
-spec fn has_given_time(before: Pool, after: Pool) -> Bool {
-  after.now() == before.now() or any Device.now() returned time { after.now() == time }
+// The time is the latest that the device has given, in this call or an earlier one.
+spec fn keeps_device_time(before: MonotonicTime, after: MonotonicTime) -> Bool {
+  after >= before
+    and (after == before or any Device.now() returned time { after == time })
+    and every Device.now() returned time { time <= after }
 }
 
 // The flow's timeout has started again from the device's time, and no other port has changed.
 spec fn Table.has_recorded(self, before: Table, flow: Flow, port: u16) -> Bool {
-  ports = @pool(flow.protocol)
-  ports.state(port) == :mapped(flow.inner(), ports.now())
+  @state(flow.protocol, port) == :mapped(flow.inner(), @now)
     and Device.now called
-    and keeps_device_time(before.pool(flow.protocol), ports)
     and @only_changed_at(before, flow.protocol, port)
 }
 

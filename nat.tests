@@ -211,6 +211,22 @@ test "a clock that jumps back shortens no timeout or quarantine" {
   expect table.expire().expired == 0 and table.refusal(flow_from(2)) == :quarantined(1s)
 }
 
+test "a time that was read for one protocol holds for the others when the clock jumps back" {
+  var table = table_of(1)
+  _ = table.open(flow_from(1, :tcp))
+  Device.advance(50s)
+  _ = table.open(flow_from(1, :udp))
+  Device.advance(-50s)
+  expect table.refresh(flow_from(1, :tcp)) == 4000
+  Device.script_installs([:refuses])
+  expect table.open(flow_from(1, :icmp)) fails InstallError.failed
+
+  Device.advance(59s)
+  expect table.refusal(flow_from(2, :icmp)) == :quarantined(1s)
+  Device.advance(1s)
+  expect table.expire().expired == 0
+}
+
 test "a full range evicts the mapping that has been idle longest, and rests its port" {
   var table = table_of(3)
   for host in 1..=3 {

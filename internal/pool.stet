@@ -43,7 +43,7 @@ pub fn holder_of(state: State) -> Endpoint? {
 }
 
 pub fn Pool.new(rules: Rules) -> Pool {
-  claim result.rules == rules
+  claim result.rules == rules and result.now() == MonotonicTime.distant_past()
   claim every port: u16 {
     result.state(port)
       == if rules.first_port <= port <= rules.last_port { State.free } else { State.out_of_range }

@@ -16,13 +16,18 @@ type Step =
   | refresh_inbound(Host, Protocol)
   | expire(Outcome, Outcome)  // Its removals have these outcomes in turn.
   | wait(u8)
+  | set_clock_back(u8)
   | set_latency(u8)
 
 data Timed { entry: Entry, at: Duration }
 
+// The device's clock is started late, so that it has room to go back.
+const start = 1000h
+
 type Model {
   quarantine: Duration,
-  now: Duration = 0s,
+  clock: Duration = start,
+  now: Duration = 0s,  // The latest time that the table has read.
   latency: Duration = 0s,
   installed: List<Entry> = [],  // What's really on the device.
   free: List<(Protocol, u16)>,  // In the order that they became free.
@@ -56,13 +61,22 @@ fn Model.outer_port(self, flow: Flow) -> u16? {
   @live.first_where(mapping => mapping.entry.flow == flow)?.entry.outer_port
 }
 
+fn Model.read_clock(edit self) { @now = max(@now, @clock) }
+
+fn Model.move_clock(edit self, by: Duration) {
+  @clock += by
+  Device.advance(by)
+}
+
 fn Model.record_traffic(edit self, entry: Entry) {
+  @read_clock()
   @live.retain(mapping => mapping.entry != entry)
   @live.push(Timed { entry, at: @now })
 }
 
 fn Model.install(edit self, entry: Entry, outcome: Outcome) {
-  @now += @latency
+  @clock += @latency
+  @read_clock()
   if outcome is :works | :loses_reply { @installed.push(entry) }
   match outcome {
     :works => @record_traffic(entry)
@@ -72,7 +86,8 @@ fn Model.install(edit self, entry: Entry, outcome: Outcome) {
 }
 
 fn Model.remove(edit self, entry: Entry, outcome: Outcome) {
-  @now += @latency
+  @clock += @latency
+  if outcome is :works { @read_clock() }
   if outcome is :works | :loses_reply { @installed.retain(other => other != entry) }
   @live.retain(mapping => mapping.entry != entry)
   @unremoved.retain(other => other != entry)
@@ -84,6 +99,7 @@ fn Model.request(edit self, flow: Flow, outcome: Outcome) -> Refusal? {
   if @outer_port(flow) is some(port) { return :already_mapped(port) }
   if @offers.any(entry => entry.flow == flow) { return :already_offered }
 
+  @read_clock()
   idle = @idle().filter(mapping => mapping.entry.flow.protocol == flow.protocol)
   if @next_port(flow.protocol) is none and idle.min_by(mapping => mapping.at) is some(oldest) {
     Device.script_removals([outcome])
@@ -154,10 +170,8 @@ fn take_step(edit table: Table, edit offers: List<Offer>, edit model: Model, ste
       for entry in found { model.record_traffic(entry) }
     }
     :expire(first, second) => expire(edit table, edit model, [first, second])
-    :wait(seconds) => {
-      model.now += Int(seconds) * 1s
-      Device.advance(Int(seconds) * 1s)
-    }
+    :wait(seconds) => model.move_clock(Int(seconds) * 1s)
+    :set_clock_back(seconds) => model.move_clock(-Int(seconds) * 1s)
     :set_latency(seconds) => {
       model.latency = Int(seconds) * 1s
       Device.latency = model.latency
@@ -166,6 +180,7 @@ fn take_step(edit table: Table, edit offers: List<Offer>, edit model: Model, ste
 }
 
 fn expire(edit table: Table, edit model: Model, in_turn: [Outcome]) {
+  model.read_clock()
   idle = model.idle().map(mapping => mapping.entry)
   due = model.unremoved + idle
   outcomes = List.filled_by(due.size, at => in_turn[at % in_turn.size])
@@ -199,6 +214,7 @@ fn expect_agreement(table: Table, model: Model) {
 }
 
 fn compare(steps: [Step], quarantine: Duration) {
+  Device.advance(start)
   free = Protocol.all.flat_map(protocol => ports.map(port => (protocol, port)))
   var model = Model { quarantine, free }, offers = List<Offer>()
   var table = Table.new(Config {
@@ -235,7 +251,7 @@ fn busy_step(edit rng: random.Rng) -> Step {
   host = rng.below(6)
   protocol = if rng.below(2) == 0 { Protocol.udp } else { Protocol.all[rng.below(3)] }
   outcome = if rng.below(2) == 0 { Outcome.works } else { Outcome.all[rng.below(4)] }
-  match rng.below(25) {
+  match rng.below(27) {
     0..=8 => :offer(host, protocol, outcome)
     9..=13 => :confirm(u8(rng.below(9)), outcome)
     14 => :abandon(u8(rng.below(9)))
@@ -243,6 +259,7 @@ fn busy_step(edit rng: random.Rng) -> Step {
     17..=18 => :refresh_inbound(host, protocol)
     19 => :expire(outcome, Outcome.all[rng.below(4)])
     20 => :set_latency(u8(if rng.below(2) == 0 { 0 } else { rng.below(3) }))
+    21 => :set_clock_back(u8(rng.below(4)))
     else => :wait(u8(rng.below(4)))
   }
 }
