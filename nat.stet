@@ -320,10 +320,13 @@ fn read_clock(edit now: MonotonicTime) -> MonotonicTime {
 // Ends every mapping that has been idle for its whole timeout, and removes its entry. It also tries
 // again to remove each entry that's left over from earlier. Call it every few seconds.
 pub fn Table.expire(edit self) -> Sweep uses Device.now, Device.remove {
-  // No idle mapping is left.
   claim any Device.now() returned time {
-    every protocol: Protocol { is_all_active(@pool(protocol), time) }
+    every protocol: Protocol {
+      ends_just_the_idle((old self).pool(protocol), @pool(protocol), max(old @now, time))
+    }
   }
+
+  claim every protocol: Protocol { has_tried_each_removal(@pool(protocol), protocol) }
 
   claim every protocol: Protocol {
     waits_for_removals((old self).pool(protocol), @pool(protocol), protocol)
@@ -353,6 +356,7 @@ pub fn Table.expire(edit self) -> Sweep uses Device.now, Device.remove {
 fn remove_revoked(edit ports: Pool, edit now: MonotonicTime, protocol: Protocol) -> Int {
   proved require ports.now() <= now
   claim only_released(old ports, ports) and waits_for_removals(old ports, ports, protocol)
+  claim has_tried_each_removal(ports, protocol)
   claim ports.now() <= now and keeps_device_time(old now, now)
   claim every Device.remove(entry) returned _ {
     entry.flow.protocol == protocol and (old ports).state(entry.outer_port) is :removing(_)
@@ -363,6 +367,7 @@ fn remove_revoked(edit ports: Pool, edit now: MonotonicTime, protocol: Protocol)
   for at, outer_port in revoked {
     invariant only_released(old ports, ports) and waits_for_removals(old ports, ports, protocol)
     invariant every i in at..revoked.size { ports.state(revoked[i]) is :removing(_) }
+    invariant every i in 0..at { has_tried_removal(ports, protocol, revoked[i]) }
 
     if not remove_entry(edit ports, edit now, protocol, outer_port) { unremoved += 1 }
   }
@@ -378,6 +383,7 @@ fn remove_entry(
   outer_port: u16,
 ) -> Bool {
   proved require ports.state(outer_port) is :removing(_) and ports.now() <= now
+  claim has_tried_removal(ports, protocol, outer_port)
   claim after Device.remove(_) returned :removed { Device.now called }
   claim ports.rules == old ports.rules and keeps_device_time(old now, now)
   claim if result {
@@ -438,9 +444,25 @@ spec fn only_released(before: Pool, after: Pool) -> Bool {
   }
 }
 
-spec fn is_all_active(ports: Pool, time: MonotonicTime) -> Bool {
+// The mappings that were idle at this time have ended, and only revoked ports have changed besides.
+spec fn ends_just_the_idle(before: Pool, after: Pool, time: MonotonicTime) -> Bool {
   every port: u16 {
-    if ports.state(port) is :mapped(_, last_traffic) { time - last_traffic < ports.rules.timeout }
+    if before.is_idle_at(port, time) or before.state(port) is :removing(_) {
+      after.state(port) is :removing(_) | :quarantined(_)
+    } else {
+      after.state(port) == before.state(port)
+    }
+  }
+}
+
+spec fn has_tried_each_removal(ports: Pool, protocol: Protocol) -> Bool {
+  every port: u16 { has_tried_removal(ports, protocol, port) }
+}
+
+// If the port is still waiting for its entry's removal, the device has been asked in this call.
+spec fn has_tried_removal(ports: Pool, protocol: Protocol, port: u16) -> Bool {
+  if ports.state(port) is :removing(inner) {
+    Device.remove(Entry { flow: flow_of(inner, protocol), outer_port: port }) called
   }
 }
 

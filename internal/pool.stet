@@ -219,9 +219,11 @@ pub spec fn only_changed(before: Pool, after: Pool, port: u16) -> Bool {
     and every other: u16 { other == port or after.state(other) == before.state(other) }
 }
 
+pub spec fn Pool.is_idle(self, port: u16) -> Bool { @is_idle_at(port, @now()) }
+
 // Whether a port's mapping has gone without traffic for its whole timeout.
-pub spec fn Pool.is_idle(self, port: u16) -> Bool {
-  @state(port) is :mapped(_, last_traffic) and @now() - last_traffic >= @rules.timeout
+pub spec fn Pool.is_idle_at(self, port: u16, time: MonotonicTime) -> Bool {
+  @state(port) is :mapped(_, last_traffic) and time - last_traffic >= @rules.timeout
 }
 
 // Whether a port is mapped, and no other mapping has been idle for longer.
