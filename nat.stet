@@ -168,7 +168,8 @@ pub fn Table.offer(edit self, flow: Flow) -> Offer fails Refusal uses Device.now
   claim if succeeds { is_new and result.flow == flow and @has_offer(result) }
   claim if succeeds { @config.first_port <= result.outer_port <= @config.last_port }
 
-  // A new flow is never refused while a port is available, and `:full` means that none is idle.
+  // A new flow is judged by the device's clock, and never refused while a port is available.
+  claim if is_new { Device.now called and @pool(flow.protocol).now() == @now }
   claim if fails and is_new {
     every port: u16 { not @pool(flow.protocol).is_available(port) }
   }
@@ -177,23 +178,30 @@ pub fn Table.offer(edit self, flow: Flow) -> Offer fails Refusal uses Device.now
     every port: u16 { not @pool(flow.protocol).is_idle(port) }
   }
 
-  // A mapping is evicted only if no port was available, and then it's the one idle longest.
-  claim Device.remove.calls.size <= 1
-  claim every port: u16 {
-    if before.state(port) is :mapped(_, _) and @state(flow.protocol, port) != before.state(port) {
-      before.has_oldest_traffic(port) and every other: u16 { not before.is_available(other) }
+  // It evicts exactly when it has to, and then the one mapping that has been idle longest.
+  claim if is_new {
+    any Device.now() returned time {
+      Device.remove called == must_evict(before, max(old @now, time))
     }
   }
 
+  claim Device.remove.calls.size <= 1
   claim before Device.remove(entry) {
     (old self).outer_port(entry.flow) == entry.outer_port
       and entry.flow.protocol == flow.protocol
       and before.has_oldest_traffic(entry.outer_port)
+      and any Device.now() returned time { must_evict(before, max(old @now, time)) }
+  }
+
+  // Only the offered port and the evicted one change.
+  claim every port: u16 {
+    @state(flow.protocol, port) == before.state(port)
+      or (succeeds and port == result.outer_port)
+      or any Device.remove(entry) returned _ { entry.outer_port == port }
   }
 
   claim every Device.remove(entry) returned _ { @outer_port(entry.flow) is none }
   claim waits_for_removals(before, @pool(flow.protocol), flow.protocol)
-  claim if is_new { @pool(flow.protocol).now() == @now }
   claim @only_changed_for(old self, flow.protocol)
 
   edit ports = @pools[Int(flow.protocol)]
@@ -442,6 +450,12 @@ spec fn only_released(before: Pool, after: Pool) -> Bool {
         and after.state(port) is :quarantined(freed)
         and freed >= before.now())
   }
+}
+
+// At this time no port is available, and some mapping has reached its timeout.
+spec fn must_evict(ports: Pool, time: MonotonicTime) -> Bool {
+  (every port: u16 { not ports.is_available_at(port, time) })
+    and any port: u16 { ports.is_idle_at(port, time) }
 }
 
 // The mappings that were idle at this time have ended, and only revoked ports have changed besides.

@@ -207,10 +207,12 @@ fn Pool.port(self, slot: Slot) -> u16 {
   u16(@rules.first_port + slot)
 }
 
+pub spec fn Pool.is_available(self, port: u16) -> Bool { @is_available_at(port, @now()) }
+
 // Whether a port is free, or has been in quarantine for the full time.
-pub spec fn Pool.is_available(self, port: u16) -> Bool {
+pub spec fn Pool.is_available_at(self, port: u16, time: MonotonicTime) -> Bool {
   @state(port) is :free
-    or (@state(port) is :quarantined(freed) and @now() - freed >= @rules.quarantine)
+    or (@state(port) is :quarantined(freed) and time - freed >= @rules.quarantine)
 }
 
 pub spec fn only_changed(before: Pool, after: Pool, port: u16) -> Bool {
