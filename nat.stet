@@ -167,6 +167,17 @@ pub fn Table.offer(edit self, flow: Flow) -> Offer fails Refusal uses Device.now
 
   claim if succeeds { is_new and result.flow == flow and @has_offer(result) }
   claim if succeeds { @config.first_port <= result.outer_port <= @config.last_port }
+  claim if succeeds { before.is_next(result.outer_port) }
+
+  // A flow that has a port already is told so, and nothing changes.
+  claim if before.port_of(flow.inner()) is some(held) {
+    identical(self, old self)
+      and if before.state(held) is :mapped(_, _) {
+        fails :already_mapped(held)
+      } else {
+        fails :already_offered
+      }
+  }
 
   // A new flow is judged by the device's clock, and never refused while a port is available.
   claim if is_new { Device.now called and @pool(flow.protocol).now() == @now }
@@ -174,9 +185,16 @@ pub fn Table.offer(edit self, flow: Flow) -> Offer fails Refusal uses Device.now
     every port: u16 { not @pool(flow.protocol).is_available(port) }
   }
 
+  // Its refusal gives the real reason.
+  claim (fails :eviction_failed) == (Device.remove called and not Device.remove returned :removed)
+  claim if fails :quarantined(wait) { @pool(flow.protocol).is_shortest_wait(wait) }
   claim if fails :full {
-    every port: u16 { not @pool(flow.protocol).is_idle(port) }
+    every port: u16 {
+      not @pool(flow.protocol).is_idle(port) and @state(flow.protocol, port) is not :quarantined(_)
+    }
   }
+
+  claim if fails :already_mapped(_) | :already_offered { not is_new }
 
   // It evicts exactly when it has to, and then the one mapping that has been idle longest.
   claim if is_new {
@@ -211,6 +229,11 @@ pub fn Table.offer(edit self, flow: Flow) -> Offer fails Refusal uses Device.now
 
   ports.advance(read_clock(edit @now))
   if ports.available() is none and ports.longest_idle() is some(idle) {
+    // With no quarantine, no port can be resting here, so the evicted one won't jump the queue.
+    prove every port: u16 {
+      if before.state(port) is :quarantined(_) { ports.rules.quarantine > 0s }
+    }
+
     ports.revoke(idle)
     if not remove_entry(edit ports, edit @now, flow.protocol, idle) { fail :eviction_failed }
   }

@@ -77,7 +77,7 @@ pub fn Pool.port_of(self, inner: Endpoint) -> u16? {
 
 // Returns a port that may be offered. Free ports go first, so that the others rest for longer.
 pub fn Pool.available(self) -> u16? {
-  claim if result is some(port) { @is_available(port) }
+  claim if result is some(port) { @is_available(port) and @is_next(port) }
   claim every port: u16 {
     if @is_available(port) { result is not none }
   }
@@ -89,6 +89,11 @@ pub fn Pool.available(self) -> u16? {
 
 // Returns how much longer the port that was freed first has to rest.
 pub fn Pool.quarantine_left(self) -> Duration? {
+  claim if result is some(wait) { @is_shortest_wait(wait) }
+  claim every port: u16 {
+    if @state(port) is :quarantined(_) { result is not none }
+  }
+
   slot = try @queues.oldest(:quarantined)
   @rules.quarantine - (@now() - @queues.since(slot))
 }
@@ -213,6 +218,29 @@ pub spec fn Pool.is_available(self, port: u16) -> Bool { @is_available_at(port, 
 pub spec fn Pool.is_available_at(self, port: u16, time: MonotonicTime) -> Bool {
   @state(port) is :free
     or (@state(port) is :quarantined(freed) and time - freed >= @rules.quarantine)
+}
+
+// Whether no port should be offered before this one: neither a free port, if this one isn't, nor
+// one that has rested for longer.
+pub spec fn Pool.is_next(self, port: u16) -> Bool {
+  @state(port) is :free or every other: u16 {
+    @state(other) is not :free
+      and if @state(other) is :quarantined(other_freed) {
+        @state(port) is :quarantined(freed) and freed <= other_freed
+      }
+  }
+}
+
+// Whether some port leaves quarantine after exactly this long, and none does sooner.
+pub spec fn Pool.is_shortest_wait(self, wait: Duration) -> Bool {
+  (any port: u16 { @wait_for(port) == wait }) and every port: u16 {
+    if @wait_for(port) is some(other) { wait <= other }
+  }
+}
+
+spec fn Pool.wait_for(self, port: u16) -> Duration? {
+  :quarantined(freed) = @state(port) else return none
+  @rules.quarantine - (@now() - freed)
 }
 
 pub spec fn only_changed(before: Pool, after: Pool, port: u16) -> Bool {
