@@ -128,6 +128,12 @@ pub unique type Table {
     @config == old @config
       and every protocol: Protocol { does_no_harm((old self).pool(protocol), @pool(protocol)) }
   }
+  // An offer never times out, and the two calls that finish one leave the others alone.
+  claim every pub method except [confirm, abandon] { @keeps_offers(old self) }
+  // Only traffic starts a timeout.
+  claim every pub method except [confirm, refresh, refresh_inbound] {
+    @records_no_traffic(old self)
+  }
 
 pub fn Table.new(config: Config = Config {}) -> Table fails ConfigError uses nothing {
   claim succeeds
@@ -137,6 +143,11 @@ pub fn Table.new(config: Config = Config {}) -> Table fails ConfigError uses not
       and config.udp_timeout > 0s
       and config.icmp_timeout > 0s)
   claim if succeeds { result.config == config }
+  claim if succeeds {
+    every protocol: Protocol {
+      every port in config.first_port..=config.last_port { result.state(protocol, port) == :free }
+    }
+  }
 
   if config.first_port == 0 { fail :port_zero }
   if config.last_port < config.first_port { fail :empty_range }
@@ -464,6 +475,26 @@ fn Flow.inner(self) -> Endpoint { Endpoint { address: @address, port: @port } }
 // The claims above are written in terms of these definitions.
 
 spec fn Table.pool(self, protocol: Protocol) -> Pool { @pools[Int(protocol)] }
+
+spec fn Table.keeps_offers(self, before: Table) -> Bool {
+  every protocol: Protocol {
+    every port: u16 {
+      if before.state(protocol, port) is :offered(inner) {
+        @state(protocol, port) == :offered(inner)
+      }
+    }
+  }
+}
+
+spec fn Table.records_no_traffic(self, before: Table) -> Bool {
+  every protocol: Protocol {
+    every port: u16 {
+      if @state(protocol, port) is :mapped(_, _) {
+        @state(protocol, port) == before.state(protocol, port)
+      }
+    }
+  }
+}
 
 // Nothing has changed, except that time has passed and some revoked ports have begun to rest.
 spec fn only_released(before: Pool, after: Pool) -> Bool {
