@@ -128,6 +128,20 @@ pub unique type Table {
     @config == old @config
       and every protocol: Protocol { does_no_harm((old self).pool(protocol), @pool(protocol)) }
   }
+  claim every pub method {
+    every protocol: Protocol {
+      waits_for_removals((old self).pool(protocol), @pool(protocol), protocol)
+    }
+  }
+  // A quarantine is dated by a reading of the clock that's made after the entry's removal. The
+  // methods that are left out can't remove one, as their `uses` lists show.
+  claim every pub method except [confirm, abandon, refresh, refresh_inbound] {
+    after Device.remove(entry) returned :removed {
+      any Device.now() returned time {
+        rests_from(@pool(entry.flow.protocol), entry.outer_port, max(old @now, time))
+      }
+    }
+  }
   // An offer never times out, and the two calls that finish one leave the others alone.
   claim every pub method except [confirm, abandon] { @keeps_offers(old self) }
   // Only traffic starts a timeout.
@@ -230,7 +244,6 @@ pub fn Table.offer(edit self, flow: Flow) -> Offer fails Refusal uses Device.now
   }
 
   claim every Device.remove(entry) returned _ { @outer_port(entry.flow) is none }
-  claim waits_for_removals(before, @pool(flow.protocol), flow.protocol)
   claim @only_changed_for(old self, flow.protocol)
 
   edit ports = @pools[Int(flow.protocol)]
@@ -370,10 +383,6 @@ pub fn Table.expire(edit self) -> Sweep uses Device.now, Device.remove {
 
   claim every protocol: Protocol { has_tried_each_removal(@pool(protocol), protocol) }
 
-  claim every protocol: Protocol {
-    waits_for_removals((old self).pool(protocol), @pool(protocol), protocol)
-  }
-
   // It never removes a live mapping's entry.
   claim every Device.remove(entry) returned _ {
     @inner_flow(entry.flow.protocol, entry.outer_port) is none
@@ -398,7 +407,7 @@ pub fn Table.expire(edit self) -> Sweep uses Device.now, Device.remove {
 fn remove_revoked(edit ports: Pool, edit now: MonotonicTime, protocol: Protocol) -> Int {
   proved require ports.now() <= now
   claim only_released(old ports, ports) and waits_for_removals(old ports, ports, protocol)
-  claim has_tried_each_removal(ports, protocol)
+  claim has_tried_each_removal(ports, protocol) and rests_from_removals(ports, old now)
   claim ports.now() <= now and keeps_device_time(old now, now)
   claim every Device.remove(entry) returned _ {
     entry.flow.protocol == protocol and (old ports).state(entry.outer_port) is :removing(_)
@@ -409,6 +418,7 @@ fn remove_revoked(edit ports: Pool, edit now: MonotonicTime, protocol: Protocol)
   for at, outer_port in revoked {
     invariant only_released(old ports, ports) and waits_for_removals(old ports, ports, protocol)
     invariant every i in at..revoked.size { ports.state(revoked[i]) is :removing(_) }
+    invariant rests_from_removals(ports, old now)
     invariant every i in 0..at { has_tried_removal(ports, protocol, revoked[i]) }
 
     if not remove_entry(edit ports, edit now, protocol, outer_port) { unremoved += 1 }
@@ -426,7 +436,7 @@ fn remove_entry(
 ) -> Bool {
   proved require ports.state(outer_port) is :removing(_) and ports.now() <= now
   claim has_tried_removal(ports, protocol, outer_port)
-  claim after Device.remove(_) returned :removed { Device.now called }
+  claim rests_from_removals(ports, old now)
   claim ports.rules == old ports.rules and keeps_device_time(old now, now)
   claim if result {
     ports.now() == now
@@ -544,6 +554,19 @@ spec fn waits_for_removals(before: Pool, after: Pool, protocol: Protocol) -> Boo
           outer_port: port,
         }) returned :removed
     }
+  }
+}
+
+// The port's quarantine is dated no earlier than this, or it needed none and has been offered
+// again.
+spec fn rests_from(ports: Pool, port: u16, earliest: MonotonicTime) -> Bool {
+  (ports.state(port) is :quarantined(freed) and freed >= earliest)
+    or (ports.state(port) is :offered(_) and ports.rules.quarantine == 0s)
+}
+
+spec fn rests_from_removals(ports: Pool, start: MonotonicTime) -> Bool {
+  after Device.remove(entry) returned :removed {
+    any Device.now() returned time { rests_from(ports, entry.outer_port, max(start, time)) }
   }
 }
 

@@ -270,7 +270,8 @@ spec fn only_revoked_if_idle(before: Pool, after: Pool, port: u16) -> Bool {
       and after.state(port) == :removing(inner))
 }
 
-// What has to be true across any call of a table, whatever the call is for.
+// What has to be true across any call of a table, whatever the call is for. Table's other claims
+// say which calls may end an offer or record traffic, and tie a quarantine's date to the device.
 pub spec fn does_no_harm(before: Pool, after: Pool) -> Bool {
   after.now() >= before.now() and every port: u16 {
     next = after.state(port)
