@@ -1,3 +1,4 @@
+import sim
 import tasks
 
 with nat
@@ -75,6 +76,20 @@ test "a table doesn't recognize another's offer" {
   offer = table.offer(flow_from(1))
   expect table.has_offer(offer) and not other.has_offer(offer)
   table.abandon(take offer)
+}
+
+test "finishing another table's offer panics, and doesn't reach the device" {
+  confirms = each(true, false)
+  is_port_held = each(true, false)
+  sim.allow_panics(1)
+  expect tasks.isolated(() => {
+    var table = table_of(1), other = table_of(1)
+    if is_port_held { _ = other.open(flow_from(2)) }
+    offer = table.offer(flow_from(1))
+    if confirms { other.confirm(take offer) } else { other.abandon(take offer) }
+  }) fails tasks.StopReport { reason: :panic, .. }
+
+  expect Device.install(Entry { flow: flow_from(1), outer_port: 4000 }) never called
 }
 
 test "a flow is mapped and installed only once it's confirmed" {
