@@ -51,12 +51,24 @@ test "a config that makes no sense is refused" {
   expect Table.new(Config { icmp_timeout: 0s }) fails :timeout_not_positive(:icmp)
 }
 
+test "the defaults are the ones in README.md" {
+  expect Table.new().config == Config {
+    first_port: 1024,
+    last_port: 65_535,
+    tcp_timeout: 124m,
+    udp_timeout: 5m,
+    icmp_timeout: 1m,
+    quarantine: 2m,
+  }
+}
+
 test "an open offer holds its port, for its protocol only" {
   var table = table_of(1)
   offer = table.offer(flow_from(1))
   expect offer.flow == flow_from(1) and offer.outer_port == 4000
 
   Device.advance(24h)
+  expect table.expire() == Sweep { expired: 0, unremoved: 0 }
   expect table.refusal(flow_from(1)) == :already_offered
   expect table.refusal(flow_from(2)) == :full
   expect table.refusal(flow_from(1, :tcp)) is none
@@ -106,10 +118,11 @@ test "a flow is mapped and installed only once it's confirmed" {
 }
 
 test "flows that differ in any part get their own mappings" {
-  var table = table_of(3)
+  var table = table_of(4)
   expect table.open(flow_from(1)) == 4000
   expect table.open(Flow { ..flow_from(1), port: 5001 }) == 4001
   expect table.open(Flow { ..flow_from(1), address: :v6(0xfd00 << 32, 1) }) == 4002
+  expect table.open(Flow { ..flow_from(1), address: :v6(0, 0xffff_0a00_0001) }) == 4003
   expect table.open(flow_from(1, :icmp)) == 4000
 }
 
@@ -242,6 +255,18 @@ test "a time that was read for one protocol holds for the others when the clock 
   expect table.expire().expired == 0
 }
 
+test "a timeout or a quarantine that's as good as forever doesn't wrap around" {
+  forever = Duration.from_ms(Int.max_value())
+  config = Config { first_port: 1, last_port: 2, udp_timeout: forever, quarantine: forever }
+  var table = Table.new(config)
+  _ = table.open(flow_from(1))
+  Device.script_installs([:refuses])
+  expect table.open(flow_from(2)) fails InstallError.failed
+
+  Device.advance(forever - 1us)
+  expect table.expire().expired == 0 and table.refusal(flow_from(2)) == :quarantined(1us)
+}
+
 test "a full range evicts the mapping that has been idle longest, and rests its port" {
   var table = table_of(3)
   for host in 1..=3 {
@@ -328,6 +353,22 @@ test "lost calls and replies neither double up a port nor leak one" {
   Device.advance(30s)
   expect table.expire().unremoved == 0 and Device.entries.is_empty()
   expect table.open(flow_from(7)) != table.open(flow_from(8))
+}
+
+test "the scripted device follows its script in order, and then works" {
+  entries = List.filled_by(4, at => Entry { flow: flow_from(at), outer_port: u16(4000 + at) })
+  Device.script_installs([:refuses, :loses_request])
+  Device.script_installs([:loses_reply])
+  answers = entries.map(entry => Device.install(entry))
+  expect answers == [:failed, :malformed, :malformed, :installed]
+  expect Device.entries == entries[2..]
+
+  Device.script_removals([:refuses, :loses_request])
+  Device.script_removals([:loses_reply])
+  expect Device.remove(entries[2]) == :failed and Device.entries == entries[2..]
+  expect Device.remove(entries[2]) == :malformed and Device.entries == entries[2..]
+  expect Device.remove(entries[2]) == :malformed and Device.entries == entries[3..]
+  expect Device.remove(entries[2]) == :removed and Device.entries == entries[3..]
 }
 
 test "failures say what went wrong" {
