@@ -279,6 +279,7 @@ pub fn Table.confirm(edit self, take offer: Offer) fails InstallError
 
   claim Device.install.calls.size == 1 and Device.install(entry) called
   claim succeeds == Device.install returned :installed
+  claim @outer_port(entry.flow) == if succeeds { entry.outer_port } else { none }
   claim @state(entry.flow.protocol, entry.outer_port)
     == if succeeds {
       State.mapped(entry.flow.inner(), @now)
