@@ -34,7 +34,8 @@
   have rested equally long, the one that was freed first goes first.
 - If the device's clock goes back, the table's time stands still, for every protocol, at the latest
   time that it has read, until the clock catches up. It reads the clock at the start of `expire` and
-  of a new flow's `offer`, when it records traffic, after an install, and after a removal that worked.
+  of a new flow's `offer`, when it records traffic, after any install, and after a removal that
+  worked.
 - Addresses are compared as they're given, so 10.0.0.2 and ::ffff:10.0.0.2 are different hosts.
 - A config is refused if it has port 0, an empty range, a timeout of 0 or less, or a negative
   quarantine.

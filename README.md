@@ -85,16 +85,27 @@ test "a failed install leaves nothing on the device" with nat {
 A call can also be scripted as `:loses_request` or `:loses_reply`. `script_removals` does the same for removals, and `latency` makes each install or removal move the clock.
 
 ## What's proved
-Times are by the device's clock.
+Times are by the device's clock, and the table's time is the latest that it has read. Each new flow, sweep and refresh of a mapping reads the clock again.
 - Two live mappings never share an outer port and protocol, and the two lookups always agree.
-- No call ends a mapping that has had traffic inside its timeout, and a refresh restarts that timeout. `expire` ends all the others.
-- A mapping that `offer` evicts is of the flow's protocol, and none of that protocol has been idle longer.
-- A new flow is refused only if no port is available, and is told `full` only if no mapping can be evicted.
-- A port in quarantine isn't offered until the full time has passed. A mapping that ends can't skip quarantine, and nor can a failed install.
+- No call ends a mapping that has had traffic inside its timeout. A refresh restarts that timeout, and nothing else does.
+- `expire` ends every mapping that has reached its timeout. It asks the device to remove each of their entries, and each that's left over from earlier.
+- `offer` evicts exactly when the flow is new, no port is available and a mapping of its protocol has reached its timeout. It evicts one, and none of that protocol has been idle longer.
+- A new flow is refused only if no port is available. It's told `eviction_failed` exactly when the removal didn't work, and `full` only if no mapping can be evicted and no port is resting. The wait in `quarantined` is the time until the next port leaves quarantine.
+- A new table's ports are all free. An offered port is in the range, and is a free one if there is any, or else the one that has rested longest.
+- An open offer keeps its port until it's confirmed or abandoned, whatever else is called and however long that takes.
+- A port in quarantine isn't offered until the full time has passed. A mapping that ends can't skip quarantine, and nor can a failed install. The time runs from after the device answered that it had removed the entry, or couldn't install it.
 - An abandoned port is free at once, and the device isn't called.
 - A confirmed offer becomes a mapping exactly when the device says that it installed that entry.
 - A port that may still have an entry stays out of use until the device says that it removed that entry.
 
-These are only tested, mostly against a slow model: that `offer` evicts exactly when no port is available, that `expire` retries each leftover entry, the wait in a refusal, the counts in a `Sweep`, and the scripted device.
+**Where the proofs stop.** They're about calls that return or fail, and not one that's cut off, as by a panic in your device. They take the device's word for the time and for its entries, and know only the traffic that you report. They see a port's state through the same small function as the code does, `Pool.state`, which is only tested.
 
-One thing is checked at run time. Confirming or abandoning another table's offer panics, unless this table is holding the same port for the same flow. `has_offer` lets you ask first.
+**Only tested:**
+- The order among free ports, and which goes first when two ports have rested, or two mappings have been idle, equally long.
+- That `expire` judges every mapping before it waits for the first removal, that it tries each entry just once, and the counts in a `Sweep`.
+- The defaults, which `ConfigError` or `InstallError` you get, and the scripted device.
+- That code which drops, reuses, forges or edits an `Offer`, or copies a `Table`, doesn't compile.
+
+The tests compare the table with a slow model, on a device that's slow, fails, loses calls and has a clock that goes back. A script takes every port of every protocol through the built package. The speed and memory above are only measured.
+
+**Checked at run time.** Confirming or abandoning another table's offer panics, unless this table is holding the same port for the same flow. `has_offer` lets you ask first.
