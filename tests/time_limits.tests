@@ -1,0 +1,57 @@
+// Sweeps under a caller's time limit. The scripted device never really waits, so these tests have
+// a device of their own.
+import addr { Addr }
+import nat { Config, Device, Entry, Flow, Protocol, Table }
+import tasks
+
+// What the device does every time that it's asked to remove a flow's entry.
+type Removal = works | hangs
+
+// There's one inside host for each kind of removal.
+fn host_for(removal: Removal) -> Addr { :v4(0x0a00_0002 + u32(Int(removal))) }
+
+type WaitingDevice { entries: List<Entry> = [] }
+
+WaitingDevice is Device {
+  fn now(self) -> MonotonicTime { Clock.monotonic() }
+
+  fn install(edit self, entry: Entry) -> Device.install {
+    @entries.push(entry)
+    :installed
+  }
+
+  fn remove(edit self, entry: Entry) -> Device.remove {
+    if entry.flow.address == host_for(:hangs) {
+      _ = tasks.sleep(1h)
+      return :canceled
+    }
+
+    @entries.retain(other => other != entry)
+    :removed
+  }
+}
+
+with Device = WaitingDevice {}
+
+// Maps a new flow, whose entry's removal will go as given.
+fn open(edit table: Table, protocol: Protocol, removal: Removal) -> Flow {
+  flow = Flow { address: host_for(removal), port: u16(Device.install.calls.size), protocol }
+  table.confirm(table.offer(flow))
+  flow
+}
+
+// Waits until every mapping is idle, and sweeps for at most a second.
+fn sweep(edit table: Table) {
+  _ = tasks.sleep(3h)
+  _ = tasks.limit_waits(1s, () => table.expire())
+}
+
+test "one removal that hangs doesn't keep every other port out of use" {
+  var table = Table.new(Config { first_port: 4000, last_port: 4001 })
+  stuck = open(edit table, :tcp, :hangs)
+  for protocol in [Protocol.tcp, :udp, :udp] { _ = open(edit table, protocol, :works) }
+
+  for _ in 0..10 { sweep(edit table) }
+  expect Device.entries.map(entry => entry.flow) == [stuck]
+  for protocol in [Protocol.tcp, :udp, :udp] { _ = open(edit table, protocol, :works) }
+}
