@@ -5,7 +5,11 @@ import nat { Config, Device, Entry, Flow, Protocol, Table }
 import tasks
 
 // What the device does every time that it's asked to remove a flow's entry.
-type Removal = works | hangs
+type Removal =
+  | works
+  | works_slowly  // There's time for one of these in a sweep, but not for two.
+  | refuses
+  | hangs
 
 // There's one inside host for each kind of removal.
 fn host_for(removal: Removal) -> Addr { :v4(0x0a00_0002 + u32(Int(removal))) }
@@ -21,9 +25,11 @@ WaitingDevice is Device {
   }
 
   fn remove(edit self, entry: Entry) -> Device.remove {
-    if entry.flow.address == host_for(:hangs) {
-      _ = tasks.sleep(1h)
-      return :canceled
+    host = entry.flow.address
+    if host == host_for(:refuses) { return :failed }
+    if host != host_for(:works) {
+      takes = if host == host_for(:hangs) { 1h } else { 600ms }
+      if tasks.sleep(takes) is not :woke { return :canceled }
     }
 
     @entries.retain(other => other != entry)
@@ -54,4 +60,28 @@ test "one removal that hangs doesn't keep every other port out of use" {
   for _ in 0..10 { sweep(edit table) }
   expect Device.entries.map(entry => entry.flow) == [stuck]
   for protocol in [Protocol.tcp, :udp, :udp] { _ = open(edit table, protocol, :works) }
+}
+
+// The table's first mappings are `waiting`. Before every sweep, it gets the `arrivals` too.
+test "sweeps with a time limit remove every entry that can be removed" (
+  waiting: List<(Protocol, Removal)>,
+  arrivals: [(Protocol, Removal)?; 2],
+) {
+  var table = Table.new(Config { first_port: 1, last_port: 2000 })
+  var removable = Set<Flow>()
+  for (protocol, removal) in waiting {
+    flow = open(edit table, protocol, removal)
+    if removal is :works | :works_slowly { removable.add(flow) }
+  }
+
+  // That's enough for each entry to have a sweep to itself, if the protocols take turns.
+  for _ in 0..Protocol.all.size * waiting.size {
+    for arrival in arrivals {
+      if arrival is some((protocol, removal)) { _ = open(edit table, protocol, removal) }
+    }
+
+    sweep(edit table)
+  }
+
+  expect not Device.entries.any(entry => removable.has(entry.flow))
 }
