@@ -112,6 +112,8 @@ pub unique type Table {
   // The latest time that the device has given. A pool is brought up to it before it's used.
   now: MonotonicTime,
   pools: [Pool; 3],
+  // The protocol whose entries `expire` removes first.
+  leader: Protocol = :tcp,
 }
   claim @config.quarantine >= 0s
   claim @pool(:tcp).rules.timeout == @config.tcp_timeout
@@ -397,11 +399,42 @@ pub fn Table.expire(edit self) -> Sweep uses Device.now, Device.remove {
     expired += ports.revoke_idle()
   }
 
-  for protocol in Protocol.all {
+  first = @pools[Int(@leader)].revoked().first()
+  order = [@leader, @leader.next(), @leader.next().next()]
+  spec judged = @pools
+  prove every protocol: Protocol {
+    protocol == order[0] or protocol == order[1] or protocol == order[2]
+  }
+
+  prove every protocol: Protocol {
+    ends_just_the_idle((old self).pool(protocol), judged[Int(protocol)], now)
+  }
+
+  for protocol in order {
     unremoved += remove_revoked(edit @pools[Int(protocol)], edit @now, protocol)
   }
 
+  prove every protocol: Protocol { only_released(judged[Int(protocol)], @pools[Int(protocol)]) }
+  prove every protocol: Protocol { has_tried_each_removal(@pools[Int(protocol)], protocol) }
+
+  // One removal can use up all of the caller's time, so leftover entries take turns to go first.
+  if unremoved > 0 {
+    if first is some(outer_port) { @pools[Int(@leader)].postpone(outer_port) }
+    @leader = @leader.next()
+  }
+
+  prove every protocol: Protocol { only_released(judged[Int(protocol)], @pools[Int(protocol)]) }
+  prove every protocol: Protocol {
+    ends_just_the_idle((old self).pool(protocol), @pools[Int(protocol)], now)
+  }
+
   Sweep { expired, unremoved }
+}
+
+table Protocol.next(self) -> Protocol {
+  :tcp  => :udp
+  :udp  => :icmp
+  :icmp => :tcp
 }
 
 // Tries to remove the entry of each revoked port, and returns how many may still be there.

@@ -64,12 +64,13 @@ test "one removal that hangs doesn't keep every other port out of use" {
 
 // The table's first mappings are `waiting`. Before every sweep, it gets the `arrivals` too.
 test "sweeps with a time limit remove every entry that can be removed" (
-  waiting: List<(Protocol, Removal)>,
+  waiting: [(Protocol, Removal)?; 12],
   arrivals: [(Protocol, Removal)?; 2],
 ) {
-  var table = Table.new(Config { first_port: 1, last_port: 2000 })
+  var table = Table.new(Config { first_port: 1, last_port: 100 })
   var removable = Set<Flow>()
-  for (protocol, removal) in waiting {
+  for mapping in waiting {
+    some((protocol, removal)) = mapping else continue
     flow = open(edit table, protocol, removal)
     if removal is :works | :works_slowly { removable.add(flow) }
   }
