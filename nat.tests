@@ -371,6 +371,14 @@ test "the scripted device follows its script in order, and then works" {
   expect Device.remove(entries[2]) == :removed and Device.entries == entries[3..]
 }
 
+test "a daemon can look back from the scripted device's first time, as from a real clock's" {
+  start = Device.now()
+  expect start - (start - 5s) == 5s
+
+  // This is the usual way to say that a job has never run, and so is due.
+  expect start - MonotonicTime.distant_past() >= 24h
+}
+
 test "failures say what went wrong" {
   expect "{ConfigError.timeout_not_positive(:udp)}" == "udp_timeout has to be more than 0"
   expect "{Refusal.quarantined(1.5s)}" == "no outer port leaves quarantine for another 1.5s"
