@@ -379,6 +379,14 @@ test "a daemon can look back from the scripted device's first time, as from a re
   expect start - MonotonicTime.distant_past() >= 24h
 }
 
+test "the scripted clock moves by just what it's told, either way" (moves: [i32; 4]) {
+  for seconds in moves {
+    before = Device.now()
+    Device.advance(Int(seconds) * 1s)
+    expect Device.now() - before == Int(seconds) * 1s
+  }
+}
+
 test "failures say what went wrong" {
   expect "{ConfigError.timeout_not_positive(:udp)}" == "udp_timeout has to be more than 0"
   expect "{Refusal.quarantined(1.5s)}" == "no outer port leaves quarantine for another 1.5s"
