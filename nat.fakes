@@ -8,12 +8,16 @@ pub type Outcome =
   | loses_request  // It does nothing, and the caller gets no answer.
   | loses_reply    // It does the work, but the caller gets no answer.
 
+// Times are clamped to a range, so the clock starts in the middle of it, as a real one does.
+const first_time =
+  MonotonicTime.distant_past() + (MonotonicTime.distant_future() - MonotonicTime.distant_past()) / 2
+
 pub shared type FakeDevice {
   // The entries that are on the device, in the order that they were installed.
   pub readonly entries: List<Entry> = [],
   // How far the clock moves during each call that installs or removes an entry, or tries to.
   pub latency: Duration = 0s,
-  time: MonotonicTime = MonotonicTime.distant_past(),
+  time: MonotonicTime = first_time,
   installs: Deque<Outcome> = Deque(),
   removals: Deque<Outcome> = Deque(),
 }

@@ -259,6 +259,7 @@ test "a timeout or a quarantine that's as good as forever doesn't wrap around" {
   forever = Duration.from_ms(Int.max_value())
   config = Config { first_port: 1, last_port: 2, udp_timeout: forever, quarantine: forever }
   var table = Table.new(config)
+  Device.advance(-forever)
   _ = table.open(flow_from(1))
   Device.script_installs([:refuses])
   expect table.open(flow_from(2)) fails InstallError.failed

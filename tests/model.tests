@@ -21,13 +21,10 @@ type Step =
 
 data Timed { entry: Entry, at: Duration }
 
-// The device's clock is started late, so that it has room to go back.
-const start = 1000h
-
 type Model {
   quarantine: Duration,
-  clock: Duration = start,
-  now: Duration = 0s,  // The latest time that the table has read.
+  clock: Duration = 0s,
+  now: Duration = -1000h,  // The latest time that the table has read.
   latency: Duration = 0s,
   installed: List<Entry> = [],  // What's really on the device.
   free: List<(Protocol, u16)>,  // In the order that they became free.
@@ -214,7 +211,6 @@ fn expect_agreement(table: Table, model: Model) {
 }
 
 fn compare(steps: [Step], quarantine: Duration) {
-  Device.advance(start)
   free = Protocol.all.flat_map(protocol => ports.map(port => (protocol, port)))
   var model = Model { quarantine, free }, offers = List<Offer>()
   var table = Table.new(Config {
