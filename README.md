@@ -93,11 +93,11 @@ Times are by the device's clock, and the table's time is the latest that it has 
 - `expire` ends every mapping that has reached its timeout. It asks the device to remove each of their entries, and each that's left over from earlier.
 - `offer` evicts exactly when the flow is new, no port is available and a mapping of its protocol has reached its timeout. It evicts one, and none of that protocol has been idle longer.
 - A new flow is refused only if no port is available. It's told `eviction_failed` exactly when the removal didn't work, and `full` only if no mapping can be evicted and no port is resting. The wait in `quarantined` is the time until the next port leaves quarantine.
-- A new table's ports are all free. An offered port is in the range, and is a free one if there is any, or else the one that has rested longest.
+- A config is refused only for a fault that it has. A new table's ports are all free. An offered port is in the range, and is a free one if there is any, or else the one that has rested longest.
 - An open offer keeps its port until it's confirmed or abandoned, whatever else is called and however long that takes.
 - A port in quarantine isn't offered until the full time has passed. A mapping that ends can't skip quarantine, and nor can a failed install. The time runs from after the device answered that it had removed the entry, or couldn't install it.
 - An abandoned port is free at once, and the device isn't called.
-- A confirmed offer becomes a mapping exactly when the device says that it installed that entry.
+- A confirmed offer becomes a mapping exactly when the device says that it installed that entry, and is told `failed` exactly when the device says so.
 - A port that may still have an entry stays out of use until the device says that it removed that entry.
 
 **Where the proofs stop.** They're about calls that return or fail, and not one that's cut off, as by a panic in your device. They take the device's word for the time and for its entries, and know only the traffic that you report. A call that's made after your time limit counts as asking the device, though the device never gets it. They see a port's state through the same small function as the code does, `Pool.state`, which is only tested.
@@ -106,7 +106,7 @@ Times are by the device's clock, and the table's time is the latest that it has 
 - The order among free ports, and which goes first when two ports have rested, or two mappings have been idle, equally long.
 - That `expire` judges every mapping before it waits for the first removal, that it tries each entry just once, and the counts in a `Sweep`.
 - That sweeps with a time limit get to every entry in the end.
-- The defaults, which `ConfigError` or `InstallError` you get, and the scripted device.
+- The defaults and the scripted device.
 - That code which drops, reuses, forges or edits an `Offer`, or copies a `Table`, doesn't compile.
 
 The tests compare the table with a slow model, on a device that's slow, fails, loses calls and has a clock that goes back. A script takes every port of every protocol through the built package. The speed and memory above are only measured.

@@ -158,7 +158,14 @@ pub fn Table.new(config: Config = Config {}) -> Table fails ConfigError uses not
       and config.tcp_timeout > 0s
       and config.udp_timeout > 0s
       and config.icmp_timeout > 0s)
+  claim if fails :port_zero { config.first_port == 0 }
+  claim if fails :empty_range { config.last_port < config.first_port }
+  claim if fails :timeout_not_positive(protocol) { config.timeout(protocol) <= 0s }
+  claim if fails :negative_quarantine { config.quarantine < 0s }
   claim if succeeds { result.config == config }
+
+  // Its time never goes back, so any later start could hide the device's clock.
+  claim if succeeds { result.now == MonotonicTime.distant_past() }
   claim if succeeds {
     every protocol: Protocol {
       every port in config.first_port..=config.last_port { result.state(protocol, port) == :free }
@@ -281,6 +288,7 @@ pub fn Table.confirm(edit self, take offer: Offer) fails InstallError
 
   claim Device.install.calls.size == 1 and Device.install(entry) called
   claim succeeds == Device.install returned :installed
+  claim (fails :failed) == Device.install returned :failed
   claim @outer_port(entry.flow) == if succeeds { entry.outer_port } else { none }
   claim @state(entry.flow.protocol, entry.outer_port)
     == if succeeds {
