@@ -386,11 +386,13 @@ fn read_clock(edit now: MonotonicTime) -> MonotonicTime {
 // Ends every mapping that has been idle for its whole timeout, and removes its entry. It also tries
 // again to remove each entry that's left over from earlier. Call it every few seconds.
 pub fn Table.expire(edit self) -> Sweep uses Device.now, Device.remove {
-  claim any Device.now() returned time {
-    every protocol: Protocol {
+  // It goes by a time that it read before any removal, so a slow one runs down no timeout.
+  claim before Device.remove(_) { Device.now called }
+  claim Device.now called
+    and Device.now.calls[0].result is some(time)
+    and every protocol: Protocol {
       ends_just_the_idle((old self).pool(protocol), @pool(protocol), max(old @now, time))
     }
-  }
 
   claim every protocol: Protocol { has_tried_each_removal(@pool(protocol), protocol) }
 
