@@ -90,7 +90,7 @@ A call can also be scripted as `:loses_request` or `:loses_reply`. `script_remov
 Times are by the device's clock, and the table's time is the latest that it has read. Each new flow, sweep and refresh of a mapping reads the clock again.
 - Two live mappings never share an outer port and protocol, and the two lookups always agree.
 - No call ends a mapping that has had traffic inside its timeout. A refresh restarts that timeout, and nothing else does.
-- `expire` ends just the mappings that had reached their timeouts before it waited for any removal. It asks the device to remove each of their entries, and each that's left over from earlier.
+- `expire` ends just the mappings that had reached their timeouts before it waited for any removal. It asks the device to remove each of their entries, and each that's left over from earlier. `unremoved` is 0 exactly when none is still left over.
 - `offer` evicts exactly when the flow is new, no port is available and a mapping of its protocol has reached its timeout. It evicts one, and none of that protocol has been idle longer.
 - A new flow is refused only if no port is available. It's told `eviction_failed` exactly when the removal didn't work, and `full` only if no mapping can be evicted and no port is resting. The wait in `quarantined` is the time until the next port leaves quarantine.
 - A config is refused only for a fault that it has. A new table's ports are all free. An offered port is in the range, and is a free one if there is any, or else the one that has rested longest.
@@ -104,7 +104,7 @@ Times are by the device's clock, and the table's time is the latest that it has 
 
 **Only tested:**
 - The order among free ports, and which goes first when two ports have rested, or two mappings have been idle, equally long.
-- That `expire` tries each entry just once, and the counts in a `Sweep`.
+- That `expire` tries each entry just once, and the exact counts in a `Sweep`.
 - That sweeps with a time limit get to every entry in the end.
 - The defaults and the scripted device.
 - That code which drops, reuses, forges or edits an `Offer`, or copies a `Table`, doesn't compile.

@@ -395,6 +395,7 @@ pub fn Table.expire(edit self) -> Sweep uses Device.now, Device.remove {
     }
 
   claim every protocol: Protocol { has_tried_each_removal(@pool(protocol), protocol) }
+  claim (result.unremoved == 0) == every protocol: Protocol { has_no_leftovers(@pool(protocol)) }
 
   // It never removes a live mapping's entry.
   claim every Device.remove(entry) returned _ {
@@ -453,6 +454,7 @@ fn remove_revoked(edit ports: Pool, edit now: MonotonicTime, protocol: Protocol)
   claim only_released(old ports, ports) and waits_for_removals(old ports, ports, protocol)
   claim has_tried_each_removal(ports, protocol) and rests_from_removals(ports, old now)
   claim ports.now() <= now and keeps_device_time(old now, now)
+  claim result >= 0 and (result == 0) == has_no_leftovers(ports)
   claim every Device.remove(entry) returned _ {
     entry.flow.protocol == protocol and (old ports).state(entry.outer_port) is :removing(_)
   }
@@ -464,6 +466,7 @@ fn remove_revoked(edit ports: Pool, edit now: MonotonicTime, protocol: Protocol)
     invariant every i in at..revoked.size { ports.state(revoked[i]) is :removing(_) }
     invariant rests_from_removals(ports, old now)
     invariant every i in 0..at { has_tried_removal(ports, protocol, revoked[i]) }
+    invariant (unremoved == 0) == every i in 0..at { ports.state(revoked[i]) is not :removing(_) }
 
     if not remove_entry(edit ports, edit now, protocol, outer_port) { unremoved += 1 }
   }
@@ -575,6 +578,10 @@ spec fn ends_just_the_idle(before: Pool, after: Pool, time: MonotonicTime) -> Bo
       after.state(port) == before.state(port)
     }
   }
+}
+
+spec fn has_no_leftovers(ports: Pool) -> Bool {
+  every port: u16 { ports.state(port) is not :removing(_) }
 }
 
 spec fn has_tried_each_removal(ports: Pool, protocol: Protocol) -> Bool {
