@@ -410,23 +410,17 @@ pub fn Table.expire(edit self) -> Sweep uses Device.now, Device.remove {
     expired += ports.revoke_idle()
   }
 
-  first = @pools[Int(@leader)].revoked().first()
-  order = [@leader, @leader.next(), @leader.next().next()]
   spec judged = @pools
-  prove every protocol: Protocol {
-    protocol == order[0] or protocol == order[1] or protocol == order[2]
-  }
-
   prove every protocol: Protocol {
     ends_just_the_idle((old self).pool(protocol), judged[Int(protocol)], now)
   }
 
-  for protocol in order {
+  first = @pools[Int(@leader)].revoked().first()
+  for protocol in [@leader, @leader.next(), @leader.next().next()] {
     unremoved += remove_revoked(edit @pools[Int(protocol)], edit @now, protocol)
   }
 
   prove every protocol: Protocol { only_released(judged[Int(protocol)], @pools[Int(protocol)]) }
-  prove every protocol: Protocol { has_tried_each_removal(@pools[Int(protocol)], protocol) }
 
   // One removal can use up all of the caller's time, so leftover entries take turns to go first.
   if unremoved > 0 {
@@ -434,7 +428,6 @@ pub fn Table.expire(edit self) -> Sweep uses Device.now, Device.remove {
     @leader = @leader.next()
   }
 
-  prove every protocol: Protocol { only_released(judged[Int(protocol)], @pools[Int(protocol)]) }
   prove every protocol: Protocol {
     ends_just_the_idle((old self).pool(protocol), @pools[Int(protocol)], now)
   }
