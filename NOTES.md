@@ -6,6 +6,23 @@
   port rests like any other, so that a late reply to the old flow can't reach the new one. The
   request that caused the eviction is therefore refused, and told how long to wait. It's served at
   once only if the quarantine is 0.
+- **Should a request evict while another port is already resting?** Today it evicts one idle mapping
+  each time, so a flow that retries 50 times ends 50 of them. `expire` would have ended them all
+  anyway. The alternative is to evict only when no port is resting, which frees one per quarantine.
+- **Should a new table recover from a restart?** Today it offers any port at once, even one that an
+  earlier table left on the device or in quarantine, so the daemon has to clear up and wait. The
+  alternative is a `Device` operation that clears the entries, and a start in quarantine.
+- **Should one host or flow have a limit?** Today one host can take the whole range. So can one flow
+  whose installs keep failing, since each try puts another port in quarantine. The alternative is a
+  quota for each host.
+- **May a flow get a new port while the device may still have its old entry?** Today it may, so the
+  device can hold two entries for one flow until `expire` removes the old one. The alternative is to
+  refuse the flow until then.
+- **Should ports be hard to guess?** Today their order is predictable, which helps an outsider to
+  forge replies. The alternative is a random choice among the available ones, as in RFC 6056.
+- **Should the table recover from a clock that goes back?** Today it waits for it to catch up. So
+  after one reading that's a day ahead, nothing more expires or leaves quarantine for a day, and the
+  wait in `quarantined` is too short. The alternative is to count only the clock's forward steps.
 
 ## Rules that must always hold
 1. Two live mappings never share an outer port and protocol.
@@ -23,8 +40,7 @@
 - A mapping that's past its timeout lives until it's expired or evicted, and traffic before then
   saves it.
 - Of mappings that have been idle equally long, the one whose traffic was recorded first is evicted.
-- A request that finds no port available evicts one idle mapping, even if other ports are already in
-  quarantine.
+- A request whose eviction fails is refused, even if a port left quarantine while it waited.
 - A flow has at most one offer or mapping, and is refused a second. An offer never times out.
 - After a failed install the port goes into quarantine, since a packet has already gone out from it.
 - If an install gets no answer, or a removal doesn't succeed, the flow has no mapping and can ask for

@@ -63,7 +63,9 @@ When no port is available, `offer` evicts the protocol's longest idle mapping, i
 
 Your device may answer `failed` to an install only if the entry certainly isn't there. It has to answer `removed` for an entry that's already gone, and mustn't let an unanswered install land after that.
 
-The table can't handle packets while it waits for the device, so give a sweep a time limit, as in `tasks.limit_waits(1s, () => table.expire())`. What it has no time for is left for later sweeps. Leftover entries take turns to go first, so each removal that hangs can delay another by up to three sweeps, but can't block it.
+A new table takes the device to have no entries, and every port to have rested. So when your daemon restarts, clear the device and wait out one quarantine first.
+
+The table can't handle packets while it waits for the device, so give a sweep a time limit, as in `tasks.limit_waits(1s, () => table.expire())`. What it has no time for is left for later sweeps. Leftover entries take turns to go first, so a removal that hangs delays the others but can't block them.
 
 Each call takes constant time on average, apart from `new` and `expire`, whose work grows with the range and with the entries to remove. With all 196,605 ports mapped, a table takes about 17 MB and a refresh about 0.2 µs.
 
@@ -100,7 +102,7 @@ Times are by the device's clock, and the table's time is the latest that it has 
 - A confirmed offer becomes a mapping exactly when the device says that it installed that entry, and is told `failed` exactly when the device says so.
 - A port that may still have an entry stays out of use until the device says that it removed that entry.
 
-**Where the proofs stop.** They're about calls that return or fail, and not one that's cut off, as by a panic in your device. They take the device's word for the time and for its entries, and know only the traffic that you report. A call that's made after your time limit counts as asking the device, though the device never gets it. They see a port's state through the same small function as the code does, `Pool.state`, which is only tested.
+**Where the proofs stop.** They're about one table, and about calls that return or fail, and not one that's cut off, as by a panic in your device. They take the device's word for the time and for its entries, and know only the traffic that you report. A call that's made after your time limit counts as asking the device, though the device never gets it. They see a port's state through the same small function as the code does, `Pool.state`, which is only tested.
 
 **Only tested:**
 - The order among free ports, and which goes first when two ports have rested, or two mappings have been idle, equally long.
