@@ -217,6 +217,27 @@ test "expire clears up after an install that got no answer" {
   expect Device.entries.is_empty() and table.refusal(flow_from(1)) == :quarantined(10s)
 }
 
+test "a flow whose replies are lost gets one entry, and leaves the other ports alone" {
+  var table = table_of(4)
+  Device.script_installs([:loses_reply; 4])
+  for _ in 0..4 {
+    _ = table.open(flow_from(1)) catch _ { 0 }
+  }
+
+  expect Device.entries == [Entry { flow: flow_from(1), outer_port: 4000 }]
+  expect table.try_offer(flow_from(2)) == 4001
+}
+
+test "a flow whose removal failed doesn't get a second entry" {
+  var table = table_of(4)
+  _ = table.open(flow_from(1))
+  Device.advance(30s)
+  Device.script_removals([:refuses])
+  _ = table.expire()
+  _ = table.open(flow_from(1)) catch _ { 0 }
+  expect Device.entries == [Entry { flow: flow_from(1), outer_port: 4000 }]
+}
+
 test "a slow removal doesn't run down another mapping's timeout" {
   var table = table_of(1)
   _ = table.open(flow_from(1, :tcp))
