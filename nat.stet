@@ -135,6 +135,16 @@ pub unique type Table {
       waits_for_removals((old self).pool(protocol), @pool(protocol), protocol)
     }
   }
+  // The table knows of every entry that the device may have, and installs none that clashes with
+  // one.
+  claim every pub method { @tracks_entries(old self) and Device.install.calls.size <= 1 }
+  claim every pub method {
+    before Device.install(entry) {
+      every other: Entry {
+        if (old self).may_have_entry(other) { not clash(entry, other) }
+      }
+    }
+  }
   // A quarantine is dated by a reading of the clock that's made after the entry's removal. The
   // methods that are left out can't remove one, as their `uses` lists show.
   claim every pub method except [confirm, abandon, refresh, refresh_inbound] {
@@ -525,6 +535,27 @@ fn Flow.inner(self) -> Endpoint { Endpoint { address: @address, port: @port } }
 // The claims above are written in terms of these definitions.
 
 spec fn Table.pool(self, protocol: Protocol) -> Pool { @pools[Int(protocol)] }
+
+// Whether the device may have this entry, as far as the table knows.
+spec fn Table.may_have_entry(self, entry: Entry) -> Bool {
+  @state(entry.flow.protocol, entry.outer_port) is :mapped(inner, _) | :removing(inner)
+    and inner == entry.flow.inner()
+}
+
+// An entry counts from any install that didn't certainly fail, until the device says it removed it.
+spec fn Table.tracks_entries(self, before: Table) -> Bool {
+  (every Device.install(entry) returned answer { answer is :failed or @may_have_entry(entry) })
+    and every entry: Entry {
+      if before.may_have_entry(entry) {
+        @may_have_entry(entry) or Device.remove(entry) returned :removed
+      }
+    }
+}
+
+// Whether two entries are for one flow, or for one port and protocol.
+spec fn clash(a: Entry, b: Entry) -> Bool {
+  a.flow == b.flow or (a.flow.protocol == b.flow.protocol and a.outer_port == b.outer_port)
+}
 
 spec fn Table.keeps_offers(self, before: Table) -> Bool {
   every protocol: Protocol {

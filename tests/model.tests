@@ -201,13 +201,14 @@ fn expect_agreement(table: Table, model: Model) {
   }
 
   // The device forwards every live mapping, has nothing that's been forgotten, and never has two
-  // entries for a port.
+  // entries for a port or a flow.
   live = model.live.map(mapping => mapping.entry)
   entries = Device.entries
   expect entries == model.installed
   expect live.all(entry => entries.has(entry))
   expect entries.all(entry => live.has(entry) or model.unremoved.has(entry))
   expect Set.of(entries.map(entry => place_of(entry))).size == entries.size
+  expect Set.of(entries.map(entry => entry.flow)).size == entries.size
 }
 
 fn compare(steps: [Step], quarantine: Duration) {
