@@ -15,9 +15,6 @@
 - **Should one host or flow have a limit?** Today one host can take the whole range. So can one flow
   whose installs keep failing, since each try puts another port in quarantine. The alternative is a
   quota for each host.
-- **May a flow get a new port while the device may still have its old entry?** Today it may, so the
-  device can hold two entries for one flow until `expire` removes the old one. The alternative is to
-  refuse the flow until then.
 - **Should ports be hard to guess?** Today their order is predictable, which helps an outsider to
   forge replies. The alternative is a random choice among the available ones, as in RFC 6056.
 - **Should the table recover from a clock that goes back?** Today it waits for it to catch up. So
@@ -32,6 +29,8 @@
 4. A freed port isn't offered until its full quarantine time has passed.
 5. An abandoned offer's port is free again at once, and the device never hears of it.
 6. A port isn't offered while the device may still have an entry for it.
+7. If a table starts with the device's true entries, the device never has two for one flow, or two
+   for one port and protocol, whichever calls fail or get no answer.
 
 ## Other rules
 - Each protocol has the whole range to itself, so a request never evicts another protocol's mapping.
@@ -43,8 +42,8 @@
 - A request whose eviction fails is refused, even if a port left quarantine while it waited.
 - A flow has at most one offer or mapping, and is refused a second. An offer never times out.
 - After a failed install the port goes into quarantine, since a packet has already gone out from it.
-- If an install gets no answer, or a removal doesn't succeed, the flow has no mapping and can ask for
-  another port. The old port's quarantine starts when `expire` gets its entry removed.
+- If an install gets no answer, or a removal doesn't succeed, the old port's quarantine starts when
+  `expire` gets its entry removed.
 - Ports are offered in a predictable order: free ones first, lowest first to begin with, and then the
   one that has rested longest. An abandoned port goes behind the other free ones, and of ports that
   have rested equally long, the one that was freed first goes first.

@@ -61,6 +61,8 @@ demo/main.stet goes on to fill a range and evict a mapping. Build it with `stet 
 
 When no port is available, `offer` evicts the protocol's longest idle mapping, if that has reached its timeout. **The evicted port rests like any other,** so that request is still refused, with `:quarantined(wait)`, unless the quarantine is 0. Calling `expire` regularly lets ports rest before they're needed.
 
+If an install gets no answer, or a removal doesn't work, the flow has no mapping but the device may still have its entry. The flow is then refused with `:awaiting_removal(port)`, which changes nothing, until `expire` gets that entry removed. After an install that `failed`, it can ask again at once.
+
 Your device may answer `failed` to an install only if the entry certainly isn't there. It has to answer `removed` for an entry that's already gone, and mustn't let an unanswered install land after that.
 
 A new table takes the device to have no entries, and every port to have rested. So when your daemon restarts, clear the device and wait out one quarantine first.
@@ -100,7 +102,8 @@ Times are by the device's clock, and the table's time is the latest that it has 
 - A port in quarantine isn't offered until the full time has passed. A mapping that ends can't skip quarantine, and nor can a failed install. The time runs from after the device answered that it had removed the entry, or couldn't install it.
 - An abandoned port is free at once, and the device isn't called.
 - A confirmed offer becomes a mapping exactly when the device says that it installed that entry, and is told `failed` exactly when the device says so.
-- A port that may still have an entry stays out of use until the device says that it removed that entry.
+- A port that may still have an entry stays out of use until the device says that it removed that entry. Until then the entry's flow, if it has no mapping, is told `awaiting_removal` with that port. Such a request changes nothing, and installs and removes nothing.
+- If a table starts with the device's true entries, it never installs a second one for a flow, or for a port and protocol, whichever calls fail or get no answer.
 
 **Where the proofs stop.** They're about one table, and about calls that return or fail, and not one that's cut off, as by a panic in your device. They take the device's word for the time and for its entries, and know only the traffic that you report. A call that's made after your time limit counts as asking the device, though the device never gets it. They see a port's state through the same small function as the code does, `Pool.state`, which is only tested.
 

@@ -69,6 +69,7 @@ ConfigError is Shown {
 pub type Refusal =
   | already_mapped(u16)  // It has this outer port.
   | already_offered
+  | awaiting_removal(u16)  // The device may have its old entry, on this port, until `expire` runs.
   | quarantined(Duration)  // No port is available, but one leaves quarantine after this long.
   | eviction_failed  // The device may still have the evicted entry, so `expire` will try again.
   | full  // Every port is in use, and no mapping has reached its timeout.
@@ -78,6 +79,7 @@ Refusal is Shown {
     match self {
       :already_mapped(outer_port) => "the flow is already mapped to port {outer_port}"
       :already_offered => "the flow already has an offer"
+      :awaiting_removal(outer_port) => "the flow's old entry on port {outer_port} isn't removed yet"
       :quarantined(wait) => "no outer port leaves quarantine for another {wait}"
       :eviction_failed => "the device didn't remove the evicted mapping's entry"
       :full => "every outer port is in use"
@@ -85,7 +87,8 @@ Refusal is Shown {
   }
 }
 
-// Why a confirmed offer didn't become a mapping. Either way, the flow can ask for a new offer.
+// Why a confirmed offer didn't become a mapping. After `failed` the flow can ask for a new offer at
+// once, and after `no_answer` it has to wait until `expire` has had the entry removed.
 pub type InstallError = failed | no_answer
 
 InstallError is Shown {
@@ -213,14 +216,13 @@ pub fn Table.offer(edit self, flow: Flow) -> Offer fails Refusal uses Device.now
   claim if succeeds { @config.first_port <= result.outer_port <= @config.last_port }
   claim if succeeds { before.is_next(result.outer_port) }
 
-  // A flow that has a port already is told so, and nothing changes.
+  // A flow that has a port already, or may still have an entry, is told so, and nothing changes.
   claim if before.port_of(flow.inner()) is some(held) {
-    identical(self, old self)
-      and if before.state(held) is :mapped(_, _) {
-        fails :already_mapped(held)
-      } else {
-        fails :already_offered
-      }
+    identical(self, old self) and Device.remove never called and match before.state(held) {
+      :mapped(_, _) => fails :already_mapped(held)
+      :removing(_) => fails :awaiting_removal(held)
+      else => fails :already_offered
+    }
   }
 
   // A new flow is judged by the device's clock, and never refused while a port is available.
@@ -238,7 +240,7 @@ pub fn Table.offer(edit self, flow: Flow) -> Offer fails Refusal uses Device.now
     }
   }
 
-  claim if fails :already_mapped(_) | :already_offered { not is_new }
+  claim if fails :already_mapped(_) | :already_offered | :awaiting_removal(_) { not is_new }
 
   // It evicts exactly when it has to, and then the one mapping that has been idle longest.
   claim if is_new {
@@ -267,7 +269,11 @@ pub fn Table.offer(edit self, flow: Flow) -> Offer fails Refusal uses Device.now
 
   edit ports = @pools[Int(flow.protocol)]
   if ports.port_of(flow.inner()) is some(held) {
-    fail if ports.state(held) is :mapped(_, _) { :already_mapped(held) } else { :already_offered }
+    fail match ports.state(held) {
+      :mapped(_, _) => :already_mapped(held)
+      :removing(_) => :awaiting_removal(held)
+      else => :already_offered
+    }
   }
 
   ports.advance(read_clock(edit @now))
@@ -280,6 +286,9 @@ pub fn Table.offer(edit self, flow: Flow) -> Offer fails Refusal uses Device.now
     ports.revoke(idle)
     if not remove_entry(edit ports, edit @now, flow.protocol, idle) { fail :eviction_failed }
   }
+
+  // An eviction gives the flow no port, so it's still new.
+  prove if ports.port_of(flow.inner()) is some(held) { ports.state(held) == before.state(held) }
 
   outer_port = ports.available() else {
     fail if ports.quarantine_left() is some(wait) { :quarantined(wait) } else { :full }

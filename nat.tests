@@ -8,6 +8,8 @@ fn flow_from(host: Int, protocol: Protocol = :udp) -> Flow {
   Flow { address: :v4(0x0a00_0000 + u32(host)), port: 5000, protocol }
 }
 
+const four_ports = Config { first_port: 4000, last_port: 4003 }
+
 // A table whose ports begin at 4000.
 fn table_of(ports: u16, quarantine: Duration = 10s) -> Table {
   Table.new(Config {
@@ -218,24 +220,54 @@ test "expire clears up after an install that got no answer" {
 }
 
 test "a flow whose replies are lost gets one entry, and leaves the other ports alone" {
-  var table = table_of(4)
-  Device.script_installs([:loses_reply; 4])
-  for _ in 0..4 {
-    _ = table.open(flow_from(1)) catch _ { 0 }
+  var table = Table.new(four_ports)
+  Device.script_installs([:loses_reply])
+  expect table.open(flow_from(1)) fails InstallError.no_answer
+  for _ in 0..3 {
+    expect table.refusal(flow_from(1)) == :awaiting_removal(4000)
   }
 
   expect Device.entries == [Entry { flow: flow_from(1), outer_port: 4000 }]
-  expect table.try_offer(flow_from(2)) == 4001
+  expect table.open(flow_from(2)) == 4001
+
+  expect table.expire() == Sweep { expired: 0, unremoved: 0 }
+  expect table.open(flow_from(1)) == 4002
+  expect Device.entries == [
+    Entry { flow: flow_from(2), outer_port: 4001 },
+    Entry { flow: flow_from(1), outer_port: 4002 },
+  ]
 }
 
 test "a flow whose removal failed doesn't get a second entry" {
-  var table = table_of(4)
+  var table = Table.new(four_ports)
   _ = table.open(flow_from(1))
-  Device.advance(30s)
+  Device.advance(5m)
   Device.script_removals([:refuses])
-  _ = table.expire()
-  _ = table.open(flow_from(1)) catch _ { 0 }
+  expect table.expire() == Sweep { expired: 1, unremoved: 1 }
+  expect table.open(flow_from(1)) fails Refusal.awaiting_removal(4000)
   expect Device.entries == [Entry { flow: flow_from(1), outer_port: 4000 }]
+  expect table.try_offer(flow_from(1, :tcp)) == 4000
+
+  expect table.expire() == Sweep { expired: 0, unremoved: 0 }
+  expect table.try_offer(flow_from(1)) == 4001
+}
+
+test "a flow whose eviction failed is refused, and its request evicts nothing" {
+  var table = table_of(2, quarantine: 0s)
+  for host in 1..=2 { _ = table.open(flow_from(host)) }
+  Device.advance(30s)
+  Device.script_removals([each(Outcome.refuses, :loses_request, :loses_reply)])
+  expect table.refusal(flow_from(3)) == :eviction_failed
+
+  expect table.refusal(flow_from(1)) == :awaiting_removal(4000)
+  expect table.outer_port(flow_from(2)) == 4001 and Device.remove.calls.size == 1
+}
+
+test "a flow whose install certainly failed can ask again at once" {
+  var table = Table.new(four_ports)
+  Device.script_installs([:refuses])
+  expect table.open(flow_from(1)) fails InstallError.failed
+  expect table.try_offer(flow_from(1)) == 4001
 }
 
 test "a slow removal doesn't run down another mapping's timeout" {
@@ -412,5 +444,6 @@ test "the scripted clock moves by just what it's told, either way" (moves: [i32;
 test "failures say what went wrong" {
   expect "{ConfigError.timeout_not_positive(:udp)}" == "udp_timeout has to be more than 0"
   expect "{Refusal.quarantined(1.5s)}" == "no outer port leaves quarantine for another 1.5s"
+  expect "{Refusal.awaiting_removal(80)}" == "the flow's old entry on port 80 isn't removed yet"
   expect "{InstallError.failed}" == "the device couldn't install the entry"
 }

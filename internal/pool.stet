@@ -22,16 +22,18 @@ pub type Pool {
   queues: Queues,
   // The inner end that last held each slot. It means nothing if the slot is free or quarantined.
   holders: List<Endpoint>,
-  // The slot of each inner end that has an offer or a mapping.
+  // The slot of each inner end that has an offer, a mapping or an entry that's waiting for removal.
   slots: Map<Endpoint, Slot>,
 }
   claim @queues.size == Int(@rules.last_port) - Int(@rules.first_port) + 1
   claim @holders.size == @queues.size
   claim every inner, slot in @slots {
-    slot < @queues.size and @queues.status(slot) is :offered | :mapped and @holders[slot] == inner
+    slot < @queues.size
+      and @queues.status(slot) is :offered | :mapped | :removing
+      and @holders[slot] == inner
   }
   claim every slot in 0..@queues.size {
-    if @queues.status(slot) is :offered | :mapped { @slots.get(@holders[slot]) == slot }
+    if @queues.status(slot) is :offered | :mapped | :removing { @slots.get(@holders[slot]) == slot }
   }
 
 // Returns the inner end that has the use of a port, by an offer or a mapping.
@@ -68,9 +70,11 @@ pub fn Pool.state(self, port: u16) -> State {
   }
 }
 
-// Returns the port that's offered or mapped to this inner end.
+// Returns the port that's offered or mapped to this inner end, or that may still have its entry.
 pub fn Pool.port_of(self, inner: Endpoint) -> u16? {
-  claim every port: u16 { (result == port) == (holder_of(@state(port)) == inner) }
+  claim every port: u16 {
+    (result == port) == (holder_of(@state(port)) == inner or @state(port) == :removing(inner))
+  }
 
   @port(try @slots.get(inner))
 }
@@ -157,7 +161,8 @@ pub fn Pool.touch(edit self, port: u16) {
   @queues.set(@slot(port), :mapped)
 }
 
-// Takes a port from its holder. Nobody else can have it until it's released.
+// Takes a port from its holder. Until it's released, nobody can have it, and the holder can't have
+// another.
 pub fn Pool.revoke(edit self, port: u16) {
   proved require holder_of(@state(port)) is not none
   claim holder_of((old self).state(port)) is some(inner) and @state(port) == :removing(inner)
@@ -166,9 +171,7 @@ pub fn Pool.revoke(edit self, port: u16) {
     @queues.count(:mapped) == (old self).queues.count(:mapped) - 1
   }
 
-  slot = @slot(port)
-  @queues.set(slot, :removing)
-  @slots.swap_remove(@holders[slot])
+  @queues.set(@slot(port), :removing)
 }
 
 // Revokes the port of every mapping that has reached its timeout, and returns how many there were.
@@ -205,7 +208,9 @@ pub fn Pool.release(edit self, port: u16) {
   proved require @state(port) is :removing(_)
   claim @state(port) == :quarantined(@now()) and only_changed(old self, self, port)
 
-  @queues.set(@slot(port), :quarantined)
+  slot = @slot(port)
+  @queues.set(slot, :quarantined)
+  @slots.swap_remove(@holders[slot])
 }
 
 fn Pool.slot(self, port: u16) -> Slot {

@@ -22,9 +22,10 @@ test "a port goes all the way around" {
 
   pool.revoke(7)
   pool.advance(start + 1h)
-  expect pool.port_of(laptop) is none and pool.available() is none
+  expect pool.port_of(laptop) == 7 and pool.available() is none
 
   pool.release(7)
+  expect pool.port_of(laptop) is none
   pool.advance(start + 1h + 10s - 1us)
   expect pool.available() is none
   pool.advance(start + 1h + 10s)

@@ -95,6 +95,9 @@ fn Model.remove(edit self, entry: Entry, outcome: Outcome) {
 fn Model.request(edit self, flow: Flow, outcome: Outcome) -> Refusal? {
   if @outer_port(flow) is some(port) { return :already_mapped(port) }
   if @offers.any(entry => entry.flow == flow) { return :already_offered }
+  if @unremoved.first_where(entry => entry.flow == flow) is some(leftover) {
+    return :awaiting_removal(leftover.outer_port)
+  }
 
   @read_clock()
   idle = @idle().filter(mapping => mapping.entry.flow.protocol == flow.protocol)
