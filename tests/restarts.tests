@@ -1,5 +1,5 @@
 // A daemon that restarts, while its device carries on forwarding.
-import nat { Config, Device, Flow, Protocol, Refusal, Table }
+import nat { Config, Device, Entry, Flow, Outcome, Protocol, Refusal, Table }
 
 with nat
 
@@ -44,4 +44,80 @@ test "a port that was freed just before a restart still rests" {
   Device.advance(1s)
   table = restart(config)
   expect open(edit table, b) fails Refusal.quarantined(2m)
+}
+
+type Host = Int where 0 <= it < 4
+type Seconds = Int where 0 <= it <= 8
+
+// A packet's outcome is that of its install, if it has one. A sweep's joins the script of removals.
+type Event = packet(Host, Protocol, Outcome) | sweep(Outcome) | wait(Seconds)
+
+// When each port last sent a packet or had an entry, as seen from outside the daemon.
+type LastUses = Map<(Protocol, u16), MonotonicTime>
+
+fn place_of(entry: Entry) -> (Protocol, u16) { (entry.flow.protocol, entry.outer_port) }
+
+// Handles a packet from inside. A port that it's newly given has to have had a full rest.
+fn forward(edit table: Table, edit last_uses: LastUses, flow: Flow, outcome: Outcome) {
+  if table.refresh(flow) is some(outer_port) {
+    expect Device.entries.has(Entry { flow, outer_port })
+    return
+  }
+
+  offer = table.offer(flow) catch _ { return }
+  place = (flow.protocol, offer.outer_port)
+  if last_uses.get(place) is some(last_use) {
+    expect Device.now() - last_use >= table.config.quarantine
+  }
+
+  last_uses[place] = Device.now()
+  Device.script_installs([outcome])
+  table.confirm(take offer) catch _ {}
+}
+
+fn handle(edit table: Table, edit last_uses: LastUses, event: Event) {
+  match event {
+    :packet(host, protocol, outcome) => {
+      forward(edit table, edit last_uses, flow_from(host, protocol), outcome)
+    }
+    :sweep(outcome) => {
+      Device.script_removals([outcome])
+      _ = table.expire()
+    }
+    :wait(seconds) => Device.advance(seconds * 1s)
+  }
+
+  entries = Device.entries
+  expect Set.of(entries.map(entry => place_of(entry))).size == entries.size
+  expect Set.of(entries.map(entry => entry.flow)).size == entries.size
+  for entry in entries { last_uses[place_of(entry)] = Device.now() }
+}
+
+// The daemon restarts after each run.
+test "no restart or failed call cuts a connection, doubles an entry or shortens a quarantine" (
+  runs: [[Event; 25]; 4],
+  quarantine: Seconds,
+) {
+  config = Config {
+    first_port: 4000,
+    last_port: 4001,
+    tcp_timeout: 12s,
+    udp_timeout: 6s,
+    icmp_timeout: 2s,
+    quarantine: quarantine * 1s,
+  }
+
+  var table = Table.new(config), last_uses = LastUses()
+  for run in runs {
+    for event in run { handle(edit table, edit last_uses, event) }
+
+    live = Device.entries.filter(entry => table.outer_port(entry.flow) == entry.outer_port)
+    table = restart(config)
+    expect live.all(entry => table.outer_port(entry.flow) == entry.outer_port)
+  }
+
+  // No entry has been forgotten. The script of removals runs out within this many sweeps.
+  Device.advance(1m)
+  for _ in 0..=runs.sum(run => run.size) { _ = table.expire() }
+  expect Device.entries.is_empty()
 }
