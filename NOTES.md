@@ -9,9 +9,6 @@
 - **Should a request evict while another port is already resting?** Today it evicts one idle mapping
   each time, so a flow that retries 50 times ends 50 of them. `expire` would have ended them all
   anyway. The alternative is to evict only when no port is resting, which frees one per quarantine.
-- **Should a new table recover from a restart?** Today it offers any port at once, even one that an
-  earlier table left on the device or in quarantine, so the daemon has to clear up and wait. The
-  alternative is a `Device` operation that clears the entries, and a start in quarantine.
 - **Should one host or flow have a limit?** Today one host can take the whole range. So can one flow
   whose installs keep failing, since each try puts another port in quarantine. The alternative is a
   quota for each host.
@@ -31,6 +28,9 @@
 6. A port isn't offered while the device may still have an entry for it.
 7. If a table starts with the device's true entries, the device never has two for one flow, or two
    for one port and protocol, whichever calls fail or get no answer.
+8. A resumed table has exactly the mappings that it was given, and offers no port until a full
+   quarantine has passed.
+9. Every rule that holds for an ordinary table holds for a resumed one.
 
 ## Other rules
 - Each protocol has the whole range to itself, so a request never evicts another protocol's mapping.
@@ -48,9 +48,11 @@
   one that has rested longest. An abandoned port goes behind the other free ones, and of ports that
   have rested equally long, the one that was freed first goes first.
 - If the device's clock goes back, the table's time stands still, for every protocol, at the latest
-  time that it has read, until the clock catches up. It reads the clock at the start of `expire` and
-  of a new flow's `offer`, when it records traffic, after any install, and after a removal that
-  worked.
+  time that it has read, until the clock catches up. It reads the clock at the start of `resume`, of
+  `expire` and of a new flow's `offer`, when it records traffic, after any install, and after a
+  removal that worked.
+- An entry that the old table was still trying to remove becomes a mapping like any other when a
+  table resumes with it.
 - Addresses are compared as they're given, so 10.0.0.2 and ::ffff:10.0.0.2 are different hosts.
 - A config is refused if it has port 0, an empty range, a timeout of 0 or less, or a negative
   quarantine.

@@ -5,7 +5,7 @@ Add it to a program with `stet add DIR acme/nat`, where DIR is this folder. It n
 
 ## Using it
 ```stet
-import acme/nat { Device, Entry, Flow, Table }
+import acme/nat { Config, Device, Entry, Flow, Table }
 
 // Your code for the endpoint's device. It knows the device's path, and does the writing.
 type Tunnel { name: Text }
@@ -51,7 +51,8 @@ demo/main.stet goes on to fill a range and evict a mapping. Build it with `stet 
 
 | Call | What it does |
 |-|-|
-| `Table.new(config)` | Makes a table. The defaults are ports 1024 to 65535, a quarantine of 2 minutes, and timeouts of 124 minutes for TCP, 5 for UDP and 1 for ICMP. |
+| `Table.new(config)` | Makes a table whose ports are all free, for a device that no table has used. The defaults are ports 1024 to 65535, a quarantine of 2 minutes, and timeouts of 124 minutes for TCP, 5 for UDP and 1 for ICMP. |
+| `Table.resume(config, entries)` | Makes a table that takes over the device's entries after a restart, or fails with a `ConfigError` or a `ResumeError`. |
 | `offer(flow)` | Holds a port for a new flow, or fails with a `Refusal`. Code that neither confirms nor abandons the `Offer` doesn't compile. |
 | `confirm(offer)` | Installs the entry and starts its timeout, or fails with an `InstallError`. |
 | `abandon(offer)` | Frees the port at once. |
@@ -65,11 +66,32 @@ If an install gets no answer, or a removal doesn't work, the flow has no mapping
 
 Your device may answer `failed` to an install only if the entry certainly isn't there. It has to answer `removed` for an entry that's already gone, and mustn't let an unanswered install land after that.
 
-A new table takes the device to have no entries, and every port to have rested. So when your daemon restarts, clear the device and wait out one quarantine first.
-
 The table can't handle packets while it waits for the device, so give a sweep a time limit, as in `tasks.limit_waits(1s, () => table.expire())`. What it has no time for is left for later sweeps. Leftover entries take turns to go first, so a removal that hangs delays the others but can't block them.
 
-Each call takes constant time on average, apart from `new` and `expire`, whose work grows with the range and with the entries to remove. With all 196,605 ports mapped, a table takes about 17 MB and a refresh about 0.2 µs.
+Each call takes constant time on average, apart from `new`, `resume` and `expire`, whose work grows with the range and with the entries to take over or remove. With all 196,605 ports mapped, a table takes about 17 MB and a refresh about 0.2 µs.
+
+## Restarting
+When your daemon restarts, read the device's entries and resume with them, even if there are none.
+```stet
+// Your code for listing what the device is forwarding.
+fn read_entries() -> List<Entry> {
+  [Entry { flow: Flow { address: :v4(0x0a00_0002), port: 5353, protocol: :udp }, outer_port: 4000 }]
+}
+
+fn main() {
+  with Device = (Tunnel { name: "tun0" }) {
+    var table = Table.resume(Config {}, read_entries())
+    // Handle packets and call `expire`, as before.
+  }
+}
+```
+Each entry becomes a mapping on the same port, so its connection carries on. Its timeout starts again, as if it had just had traffic, in the list's order. Nothing is installed or removed.
+
+**New flows wait one quarantine after a restart.** The old table may just have freed any other port, so they all begin a full quarantine, and then come out lowest first.
+
+The list is refused whole if an entry's port is outside the range (`:out_of_range`), or if it shares its port and protocol (`:shared_port`) or its flow (`:shared_flow`) with an earlier entry. The error gives the first such entry, and the first of those reasons that applies. To go on, remove that entry from the device, and read the list again.
+
+The table takes your word for the list, so read it only once none of the old daemon's installs or removals can still take effect.
 
 ## Testing your daemon
 A test that says `with nat` gets a scripted device, whose clock moves only when you say.

@@ -65,6 +65,24 @@ ConfigError is Shown {
   }
 }
 
+// Why a table can't resume with a list of entries. It holds the first entry that's at fault.
+pub type ResumeError =
+  | out_of_range(Entry)
+  | shared_port(Entry)  // An earlier entry has the same port and protocol.
+  | shared_flow(Entry)  // An earlier entry has the same flow.
+
+ResumeError is Shown {
+  fn text(self) -> Text {
+    match self {
+      :out_of_range(entry) => "the entry on {port_name(entry)} is outside the range"
+      :shared_port(entry) => "an earlier entry is on {port_name(entry)} too"
+      :shared_flow(entry) => "the entry on {port_name(entry)} has the same flow as an earlier one"
+    }
+  }
+}
+
+fn port_name(entry: Entry) -> Text { "{entry.flow.protocol.name} port {entry.outer_port}" }
+
 // Why a flow wasn't offered a port.
 pub type Refusal =
   | already_mapped(u16)  // It has this outer port.
@@ -164,6 +182,7 @@ pub unique type Table {
     @records_no_traffic(old self)
   }
 
+// Makes a table whose ports are all free. If another table has used the device, call `resume`.
 pub fn Table.new(config: Config = Config {}) -> Table fails ConfigError uses nothing {
   claim succeeds
     == (0 < config.first_port <= config.last_port
@@ -196,6 +215,29 @@ pub fn Table.new(config: Config = Config {}) -> Table fails ConfigError uses not
   udp = Pool.new(rules_for(config, :udp))
   icmp = Pool.new(rules_for(config, :icmp))
   Table { config, now: MonotonicTime.distant_past(), pools: [tcp, udp, icmp] }
+}
+
+// Makes a table that takes over the entries that were found on the device, as after a restart. Each
+// becomes a mapping, as if it had just had traffic, in the list's order. Every other port begins a
+// full quarantine, since the old table may just have freed it.
+pub fn Table.resume(config: Config, entries: [Entry]) -> Table fails ConfigError | ResumeError
+    uses Device.now {
+  var table = Table.new(config)
+  now = read_clock(edit table.now)
+  for edit ports in table.pools { ports.advance(now) }
+  for entry in entries { adopt(edit table.pools[Int(entry.flow.protocol)], entry) }
+  for edit ports in table.pools { ports.quarantine_free_ports() }
+  table
+}
+
+// Makes a mapping for an entry that's on the device already.
+fn adopt(edit ports: Pool, entry: Entry) fails ResumeError {
+  if ports.state(entry.outer_port) is :out_of_range { fail :out_of_range(entry) }
+  if ports.state(entry.outer_port) is not :free { fail :shared_port(entry) }
+  if ports.port_of(entry.flow.inner()) is not none { fail :shared_flow(entry) }
+
+  ports.offer(entry.outer_port, entry.flow.inner())
+  ports.touch(entry.outer_port)
 }
 
 fn rules_for(config: Config, protocol: Protocol) -> Rules {

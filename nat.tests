@@ -446,4 +446,7 @@ test "failures say what went wrong" {
   expect "{Refusal.quarantined(1.5s)}" == "no outer port leaves quarantine for another 1.5s"
   expect "{Refusal.awaiting_removal(80)}" == "the flow's old entry on port 80 isn't removed yet"
   expect "{InstallError.failed}" == "the device couldn't install the entry"
+
+  entry = Entry { flow: flow_from(1), outer_port: 80 }
+  expect "{ResumeError.shared_port(entry)}" == "an earlier entry is on udp port 80 too"
 }

@@ -3,6 +3,7 @@
 //     free -> offered -> mapped -> removing -> quarantined -> offered again
 //
 // An offered port can also go back to free, or straight on to removing if its install goes wrong.
+// When a table resumes, its free ports go straight to quarantined.
 import addr { Endpoint }
 import ./queues { Queues, Slot }
 
@@ -211,6 +212,13 @@ pub fn Pool.release(edit self, port: u16) {
   slot = @slot(port)
   @queues.set(slot, :quarantined)
   @slots.swap_remove(@holders[slot])
+}
+
+// Starts the quarantine of every free port, lowest first.
+pub fn Pool.quarantine_free_ports(edit self) {
+  for slot in 0..@queues.size {
+    if @queues.status(slot) is :free { @queues.set(slot, :quarantined) }
+  }
 }
 
 fn Pool.slot(self, port: u16) -> Slot {

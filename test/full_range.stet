@@ -1,5 +1,5 @@
-// Takes every port of every protocol through a mapping, traffic, eviction, reuse and expiry, and
-// prints how long each stage took.
+// Takes every port of every protocol through a mapping, traffic, eviction, reuse and expiry, then
+// resumes with them all, and prints how long each stage took.
 import nat { Config, Device, Entry, Flow, Protocol, Refusal, Table }
 
 const port_count = 65_535
@@ -80,4 +80,19 @@ fn main() {
   sweep = with Device = edit device { table.expire() }
   Console.print("expire: {Clock.monotonic() - start} in all")
   if sweep.expired != flow_count or device.entries != 0 { fail Wrong { stage: "expire" } }
+
+  with Device = edit device { resume_every_port(table.config) }
+}
+
+fn resume_every_port(config: Config) {
+  entries = List.filled_by(flow_count, n => {
+    Entry { flow: nth_flow(n), outer_port: u16(scattered(n) / 3 + 1) }
+  })
+
+  start = Clock.monotonic()
+  table = Table.resume(config, entries)
+  took = Clock.monotonic() - start
+  Console.print("resume: {took} in all")
+  if took >= 1s { fail Wrong { stage: "resume" } }
+  stage("look up", n => table.outer_port(entries[n].flow) == entries[n].outer_port)
 }

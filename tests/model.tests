@@ -15,6 +15,7 @@ type Step =
   | refresh(Host, Protocol)
   | refresh_inbound(Host, Protocol)
   | expire(Outcome, Outcome)  // Its removals have these outcomes in turn.
+  | restart
   | wait(u8)
   | set_clock_back(u8)
   | set_latency(u8)
@@ -118,6 +119,25 @@ fn Model.hold(edit self, entry: Entry) {
   @offers.push(entry)
 }
 
+// A restart forgets all but what's on the device, even the latest time.
+fn Model.resume(edit self) {
+  @now = @clock
+  @free.clear()
+  @offers.clear()
+  @unremoved.clear()
+  @live = @installed.map(entry => Timed { entry, at: @now })
+  @resting.clear()
+  for protocol in Protocol.all {
+    for outer_port in ports {
+      // Only the protocol of a resting port's flow matters.
+      entry = Entry { flow: flow_from(0, protocol), outer_port }
+      if not @installed.any(other => place_of(other) == place_of(entry)) {
+        @resting.push(Timed { entry, at: @now })
+      }
+    }
+  }
+}
+
 fn place_of(entry: Entry) -> (Protocol, u16) { (entry.flow.protocol, entry.outer_port) }
 
 fn flow_from(host: Host, protocol: Protocol) -> Flow {
@@ -170,6 +190,11 @@ fn take_step(edit table: Table, edit offers: List<Offer>, edit model: Model, ste
       for entry in found { model.record_traffic(entry) }
     }
     :expire(first, second) => expire(edit table, edit model, [first, second])
+    :restart => {
+      while offers.pop() is some(offer) { table.abandon(take offer) }
+      table = Table.resume(table.config, Device.entries)
+      model.resume()
+    }
     :wait(seconds) => model.move_clock(Int(seconds) * 1s)
     :set_clock_back(seconds) => model.move_clock(-Int(seconds) * 1s)
     :set_latency(seconds) => {
@@ -251,7 +276,7 @@ fn busy_step(edit rng: random.Rng) -> Step {
   host = rng.below(6)
   protocol = if rng.below(2) == 0 { Protocol.udp } else { Protocol.all[rng.below(3)] }
   outcome = if rng.below(2) == 0 { Outcome.works } else { Outcome.all[rng.below(4)] }
-  match rng.below(27) {
+  match rng.below(28) {
     0..=8 => :offer(host, protocol, outcome)
     9..=13 => :confirm(u8(rng.below(9)), outcome)
     14 => :abandon(u8(rng.below(9)))
@@ -260,6 +285,7 @@ fn busy_step(edit rng: random.Rng) -> Step {
     19 => :expire(outcome, Outcome.all[rng.below(4)])
     20 => :set_latency(u8(if rng.below(2) == 0 { 0 } else { rng.below(3) }))
     21 => :set_clock_back(u8(rng.below(4)))
+    22 if rng.below(4) == 0 => :restart
     else => :wait(u8(rng.below(4)))
   }
 }

@@ -1,5 +1,7 @@
 // A daemon that restarts, while its device carries on forwarding.
-import nat { Config, Device, Entry, Flow, Outcome, Protocol, Refusal, Table }
+import nat {
+  Config, ConfigError, Device, Entry, Flow, Outcome, Protocol, Refusal, ResumeError, Sweep, Table,
+}
 
 with nat
 
@@ -12,9 +14,12 @@ fn flow_from(host: Int, protocol: Protocol = :udp) -> Flow {
 
 const a = flow_from(2)
 const b = flow_from(3)
+const c = flow_from(4)
+
+fn on(flow: Flow, outer_port: u16) -> Entry { Entry { flow, outer_port } }
 
 // Makes the table of a daemon that has just started again.
-fn restart(config: Config) -> Table { Table.new(config) }
+fn restart(config: Config) -> Table { Table.resume(config, Device.entries) }
 
 // Offers a flow a port and confirms it.
 fn open(edit table: Table, flow: Flow) -> u16 {
@@ -44,6 +49,84 @@ test "a port that was freed just before a restart still rests" {
   Device.advance(1s)
   table = restart(config)
   expect open(edit table, b) fails Refusal.quarantined(2m)
+}
+
+test "a resumed table has its mappings, and its other ports rest and come out lowest first" {
+  var table = Table.resume(four_ports, [on(a, 4001)])
+  expect table.outer_port(a) == 4001 and table.inner_flow(:udp, 4001) == a
+  expect Device.install never called and Device.remove never called
+  expect open(edit table, b) fails Refusal.quarantined(2m)
+  expect open(edit table, flow_from(3, :tcp)) fails Refusal.quarantined(2m)
+
+  Device.advance(119s)
+  expect open(edit table, b) fails Refusal.quarantined(1s)
+  Device.advance(1s)
+  expect open(edit table, b) == 4000
+  expect open(edit table, c) == 4002
+}
+
+test "a table that resumes with no entries still rests every port" {
+  flow = flow_from(2, each(Protocol.all))
+  var table = Table.resume(four_ports, [])
+  Device.advance(2m - 1us)
+  expect open(edit table, flow) fails Refusal.quarantined(1us)
+  Device.advance(1us)
+  expect open(edit table, flow) == 4000
+}
+
+test "a resumed mapping's timeout starts when the table resumes" {
+  var table = Table.resume(four_ports, [on(a, 4001), on(b, 4002)])
+  Device.advance(1m)
+  expect table.refresh(b) == 4002
+
+  Device.advance(239s)
+  expect table.expire() == Sweep { expired: 0, unremoved: 0 }
+  Device.advance(1s)
+  expect table.expire() == Sweep { expired: 1, unremoved: 0 }
+  expect Device.remove.calls.map(call => call.args.entry) == [on(a, 4001)]
+  expect table.outer_port(a) is none and table.outer_port(b) == 4002
+}
+
+test "resumed mappings are evicted in the list's order" {
+  var table = Table.resume(Config { first_port: 4000, last_port: 4001 }, [on(b, 4001), on(a, 4000)])
+  Device.advance(299s)
+  expect open(edit table, c) fails Refusal.full
+  Device.advance(1s)
+  expect open(edit table, c) fails Refusal.quarantined(2m)
+  expect table.outer_port(b) is none and table.outer_port(a) == 4000
+}
+
+test "with no quarantine, a resumed table offers a port at once" {
+  var table = Table.resume(Config { ..four_ports, quarantine: 0s }, [on(a, 4000)])
+  expect open(edit table, b) == 4001
+}
+
+// Returns why a list is refused, or none if it isn't.
+fn fault_in(entries: [Entry]) -> ResumeError? {
+  _ = Table.resume(four_ports, entries) catch ResumeError(fault) { return fault }
+  none
+}
+
+test "a list is refused for a port that's outside the range or shared, or a shared flow" {
+  expect fault_in([on(a, 4000), on(b, 4000)]) == :shared_port(on(b, 4000))
+  expect fault_in([on(a, 4000), on(a, 4001)]) == :shared_flow(on(a, 4001))
+  expect fault_in([on(a, 3999)]) == :out_of_range(on(a, 3999))
+  expect fault_in([on(a, 4004)]) == :out_of_range(on(a, 4004))
+  expect fault_in([on(a, 4000), on(flow_from(2, :tcp), 4000)]) is none
+}
+
+test "a list's error is the first reason for its first bad entry" {
+  expect fault_in([on(a, 4000), on(a, 4000)]) == :shared_port(on(a, 4000))
+  expect fault_in([on(a, 4000), on(a, 3999)]) == :out_of_range(on(a, 3999))
+  expect fault_in([on(a, 4000), on(a, 4001), on(b, 0)]) == :shared_flow(on(a, 4001))
+
+  tcp = flow_from(2, :tcp)
+  expect fault_in([on(a, 4000), on(b, 4000), on(tcp, 0)]) == :shared_port(on(b, 4000))
+}
+
+test "a bad config is refused before the list is looked at" {
+  config = Config { ..four_ports, icmp_timeout: 0s }
+  expect Table.resume(config, [on(a, 3999)]) fails ConfigError.timeout_not_positive(:icmp)
 }
 
 type Host = Int where 0 <= it < 4
