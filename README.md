@@ -68,7 +68,7 @@ Your device may answer `failed` to an install only if the entry certainly isn't 
 
 The table can't handle packets while it waits for the device, so give a sweep a time limit, as in `tasks.limit_waits(1s, () => table.expire())`. What it has no time for is left for later sweeps. Leftover entries take turns to go first, so a removal that hangs delays the others but can't block them.
 
-Each call takes constant time on average, apart from `new`, `resume` and `expire`, whose work grows with the range and with the entries to take over or remove. With all 196,605 ports mapped, a table takes about 17 MB and a refresh about 0.2 µs.
+Each call takes constant time on average, apart from `new`, `resume` and `expire`, whose work grows with the range and with the entries to take over or remove. With all 196,605 ports mapped, a table takes about 17 MB, a refresh about 0.2 µs and `resume` about 15 ms.
 
 ## Restarting
 When your daemon restarts, read the device's entries and resume with them, even if there are none.
@@ -113,13 +113,15 @@ test "a failed install leaves nothing on the device" with nat {
 A call can also be scripted as `:loses_request` or `:loses_reply`. `script_removals` does the same for removals, and `latency` makes each install or removal move the clock.
 
 ## What's proved
-Times are by the device's clock, and the table's time is the latest that it has read. Each new flow, sweep and refresh of a mapping reads the clock again.
+Times are by the device's clock, and the table's time is the latest that it has read. Each new flow, sweep and refresh of a mapping reads the clock again. The rules are the same for a table that was resumed, except for how it starts.
 - Two live mappings never share an outer port and protocol, and the two lookups always agree.
 - No call ends a mapping that has had traffic inside its timeout. A refresh restarts that timeout, and nothing else does.
 - `expire` ends just the mappings that had reached their timeouts before it waited for any removal. It asks the device to remove each of their entries, and each that's left over from earlier. `unremoved` is 0 exactly when none is still left over.
 - `offer` evicts exactly when the flow is new, no port is available and a mapping of its protocol has reached its timeout. It evicts one, and none of that protocol has been idle longer.
 - A new flow is refused only if no port is available. It's told `eviction_failed` exactly when the removal didn't work, and `full` only if no mapping can be evicted and no port is resting. The wait in `quarantined` is the time until the next port leaves quarantine.
-- A config is refused only for a fault that it has. A new table's ports are all free. An offered port is in the range, and is a free one if there is any, or else the one that has rested longest.
+- A config is refused only for a fault that it has. After `new`, every port is free. An offered port is in the range, and is a free one if there is any, or else the one that has rested longest.
+- A resumed table has exactly the mappings that it was given, and their timeouts start at the device's time. Every other port begins its quarantine then, so no port is offered until a full one has passed.
+- `resume` refuses just the configs that `new` does, whatever the list. Otherwise it refuses just the lists that have a bad entry, and gives the first of those and its first reason.
 - An open offer keeps its port until it's confirmed or abandoned, whatever else is called and however long that takes.
 - A port in quarantine isn't offered until the full time has passed. A mapping that ends can't skip quarantine, and nor can a failed install. The time runs from after the device answered that it had removed the entry, or couldn't install it.
 - An abandoned port is free at once, and the device isn't called.
@@ -127,15 +129,15 @@ Times are by the device's clock, and the table's time is the latest that it has 
 - A port that may still have an entry stays out of use until the device says that it removed that entry. Until then the entry's flow, if it has no mapping, is told `awaiting_removal` with that port. Such a request changes nothing, and installs and removes nothing.
 - If a table starts with the device's true entries, it never installs a second one for a flow, or for a port and protocol, whichever calls fail or get no answer.
 
-**Where the proofs stop.** They're about one table, and about calls that return or fail, and not one that's cut off, as by a panic in your device. They take the device's word for the time and for its entries, and know only the traffic that you report. A call that's made after your time limit counts as asking the device, though the device never gets it. They see a port's state through the same small function as the code does, `Pool.state`, which is only tested.
+**Where the proofs stop.** They're about one table, and about calls that return or fail, and not one that's cut off, as by a panic in your device. They take the device's word for the time and for its entries, and yours for the list that you resume with. They know only the traffic that you report. A call that's made after your time limit counts as asking the device, though the device never gets it. They see a port's state through the same small function as the code does, `Pool.state`, which is only tested.
 
 **Only tested:**
-- The order among free ports, and which goes first when two ports have rested, or two mappings have been idle, equally long.
+- The order among free ports, and which goes first when two ports have rested, or two mappings have been idle, equally long. That includes a resumed table's ports and mappings.
 - That `expire` tries each entry just once, and the exact counts in a `Sweep`.
 - That sweeps with a time limit get to every entry in the end.
 - The defaults and the scripted device.
 - That code which drops, reuses, forges or edits an `Offer`, or copies a `Table`, doesn't compile.
 
-The tests compare the table with a slow model, on a device that's slow, fails, loses calls and has a clock that goes back. A script takes every port of every protocol through the built package. The speed and memory above are only measured.
+The tests compare the table with a slow model, on a device that's slow, fails, loses calls and has a clock that goes back, and with restarts. Another test watches the device from outside, across several restarts. A script takes every port of every protocol through the built package, and resumes with them all. The speed and memory above are only measured.
 
 **Checked at run time.** Confirming or abandoning another table's offer panics, unless this table is holding the same port for the same flow. `has_offer` lets you ask first.

@@ -162,7 +162,9 @@ pub unique type Table {
   claim every pub method {
     before Device.install(entry) {
       every other: Entry {
-        if (old self).may_have_entry(other) { not clash(entry, other) }
+        if (old self).may_have_entry(other) {
+          entry.flow != other.flow and not share_a_port(entry, other)
+        }
       }
     }
   }
@@ -184,16 +186,8 @@ pub unique type Table {
 
 // Makes a table whose ports are all free. If another table has used the device, call `resume`.
 pub fn Table.new(config: Config = Config {}) -> Table fails ConfigError uses nothing {
-  claim succeeds
-    == (0 < config.first_port <= config.last_port
-      and config.quarantine >= 0s
-      and config.tcp_timeout > 0s
-      and config.udp_timeout > 0s
-      and config.icmp_timeout > 0s)
-  claim if fails :port_zero { config.first_port == 0 }
-  claim if fails :empty_range { config.last_port < config.first_port }
-  claim if fails :timeout_not_positive(protocol) { config.timeout(protocol) <= 0s }
-  claim if fails :negative_quarantine { config.quarantine < 0s }
+  claim succeeds == config.is_valid()
+  claim if fails ConfigError(fault) { config.has_fault(fault) }
   claim if succeeds { result.config == config }
 
   // Its time never goes back, so any later start could hide the device's clock.
@@ -222,10 +216,76 @@ pub fn Table.new(config: Config = Config {}) -> Table fails ConfigError uses not
 // full quarantine, since the old table may just have freed it.
 pub fn Table.resume(config: Config, entries: [Entry]) -> Table fails ConfigError | ResumeError
     uses Device.now {
+  claim (fails ConfigError(_)) == not config.is_valid()
+  claim if fails ConfigError(fault) { config.has_fault(fault) }
+  claim if succeeds { is_valid_up_to(config, entries, entries.size) }
+  claim if fails ResumeError(fault) {
+    any at in 0..entries.size {
+      is_valid_up_to(config, entries, at) and fault_at(config, entries, at) == fault
+    }
+  }
+
+  claim if succeeds {
+    result.config == config and any Device.now() returned time { result.now == time }
+  }
+
+  // It has just the mappings that it was given, and every other port has only begun to rest.
+  claim if succeeds {
+    every entry in entries {
+      result.state(entry.flow.protocol, entry.outer_port) == :mapped(entry.flow.inner(), result.now)
+    }
+  }
+
+  claim if succeeds {
+    every protocol: Protocol {
+      every port in config.first_port..=config.last_port {
+        result.state(protocol, port) == :quarantined(result.now)
+          or any entry in entries { entry.flow.protocol == protocol and entry.outer_port == port }
+      }
+    }
+  }
+
+  claim if succeeds {
+    every protocol: Protocol { result.pool(protocol).is_closed_since(result.now) }
+  }
+
   var table = Table.new(config)
   now = read_clock(edit table.now)
   for edit ports in table.pools { ports.advance(now) }
-  for entry in entries { adopt(edit table.pools[Int(entry.flow.protocol)], entry) }
+  for at, entry in entries {
+    invariant is_valid_up_to(config, entries, at)
+    invariant every protocol: Protocol {
+      table.pool(protocol).rules == rules_for(config, protocol)
+        and table.pool(protocol).now() == now
+    }
+
+    invariant every i in 0..at {
+      table.state(entries[i].flow.protocol, entries[i].outer_port)
+        == :mapped(entries[i].flow.inner(), now)
+    }
+
+    invariant every protocol: Protocol {
+      every port: u16 {
+        table.state(protocol, port) is :free | :out_of_range
+          or (table.state(protocol, port) is :mapped(inner, _)
+            and entries[..at].has(Entry { flow: flow_of(inner, protocol), outer_port: port }))
+      }
+    }
+
+    spec pool = table.pool(entry.flow.protocol)
+    prove if pool.port_of(entry.flow.inner()) is some(held) {
+      pool.state(held) == :mapped(entry.flow.inner(), now)
+        and entries[..at].has(Entry { flow: entry.flow, outer_port: held })
+    }
+
+    prove (pool.port_of(entry.flow.inner()) is not none)
+      == any i in 0..at { entries[i].flow == entry.flow }
+    prove (pool.state(entry.outer_port) is :mapped(_, _))
+      == any i in 0..at { share_a_port(entries[i], entry) }
+
+    adopt(edit table.pools[Int(entry.flow.protocol)], entry)
+  }
+
   for edit ports in table.pools { ports.quarantine_free_ports() }
   table
 }
@@ -587,6 +647,36 @@ fn Flow.inner(self) -> Endpoint { Endpoint { address: @address, port: @port } }
 
 spec fn Table.pool(self, protocol: Protocol) -> Pool { @pools[Int(protocol)] }
 
+spec fn Config.is_valid(self) -> Bool {
+  0 < @first_port <= @last_port
+    and @quarantine >= 0s
+    and @tcp_timeout > 0s
+    and @udp_timeout > 0s
+    and @icmp_timeout > 0s
+}
+
+spec fn Config.has_fault(self, fault: ConfigError) -> Bool {
+  match fault {
+    :port_zero => @first_port == 0
+    :empty_range => @last_port < @first_port
+    :timeout_not_positive(protocol) => @timeout(protocol) <= 0s
+    :negative_quarantine => @quarantine < 0s
+  }
+}
+
+// The first reason, if there is one, to refuse a list for the entry at this position.
+spec fn fault_at(config: Config, entries: [Entry], at: Int) -> ResumeError? {
+  entry = entries[at]
+  if not (config.first_port <= entry.outer_port <= config.last_port) { return :out_of_range(entry) }
+  if any i in 0..at { share_a_port(entries[i], entry) } { return :shared_port(entry) }
+  if any i in 0..at { entries[i].flow == entry.flow } { return :shared_flow(entry) }
+  none
+}
+
+spec fn is_valid_up_to(config: Config, entries: [Entry], end: Int) -> Bool {
+  every at in 0..end { fault_at(config, entries, at) is none }
+}
+
 // Whether the device may have this entry, as far as the table knows.
 spec fn Table.may_have_entry(self, entry: Entry) -> Bool {
   @state(entry.flow.protocol, entry.outer_port) is :mapped(inner, _) | :removing(inner)
@@ -603,9 +693,8 @@ spec fn Table.tracks_entries(self, before: Table) -> Bool {
     }
 }
 
-// Whether two entries are for one flow, or for one port and protocol.
-spec fn clash(a: Entry, b: Entry) -> Bool {
-  a.flow == b.flow or (a.flow.protocol == b.flow.protocol and a.outer_port == b.outer_port)
+spec fn share_a_port(a: Entry, b: Entry) -> Bool {
+  a.flow.protocol == b.flow.protocol and a.outer_port == b.outer_port
 }
 
 spec fn Table.keeps_offers(self, before: Table) -> Bool {

@@ -1,4 +1,5 @@
 // Laws that compare several calls. This file is only here for its proofs.
+import ./internal/pool { Pool, does_no_harm }
 import ./nat { Flow, Table }
 
 pub proof fn mappings_never_share_a_port(table: Table, a: Flow, b: Flow) {
@@ -8,4 +9,10 @@ pub proof fn mappings_never_share_a_port(table: Table, a: Flow, b: Flow) {
 
 pub proof fn lookups_agree(table: Table, flow: Flow, port: u16) {
   claim (table.outer_port(flow) == port) == (table.inner_flow(flow.protocol, port) == flow)
+}
+
+// `resume` closes every pool, and no call does harm. So nothing is offered for a full quarantine.
+pub proof fn a_closed_pool_stays_closed(before: Pool, after: Pool, start: MonotonicTime) {
+  require before.is_closed_since(start) and does_no_harm(before, after)
+  claim after.is_closed_since(start) or after.now() - start >= before.rules.quarantine
 }

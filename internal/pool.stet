@@ -216,7 +216,23 @@ pub fn Pool.release(edit self, port: u16) {
 
 // Starts the quarantine of every free port, lowest first.
 pub fn Pool.quarantine_free_ports(edit self) {
+  claim @rules == old @rules and @now() == (old self).now()
+  claim every port: u16 {
+    before = (old self).state(port)
+    @state(port) == if before is :free { State.quarantined(@now()) } else { before }
+  }
+
   for slot in 0..@queues.size {
+    invariant @holders == old @holders and @now() == (old self).now()
+    invariant every other in 0..@queues.size {
+      if other < slot and (old @queues).status(other) is :free {
+        @queues.status(other) is :quarantined and @queues.since(other) == @now()
+      } else {
+        @queues.status(other) == (old @queues).status(other)
+          and @queues.since(other) == (old @queues).since(other)
+      }
+    }
+
     if @queues.status(slot) is :free { @queues.set(slot, :quarantined) }
   }
 }
@@ -262,6 +278,14 @@ pub spec fn Pool.is_shortest_wait(self, wait: Duration) -> Bool {
 spec fn Pool.wait_for(self, port: u16) -> Duration? {
   :quarantined(freed) = @state(port) else return none
   @rules.quarantine - (@now() - freed)
+}
+
+// No port is free or on offer, and none began to rest before this time.
+pub spec fn Pool.is_closed_since(self, start: MonotonicTime) -> Bool {
+  @now() >= start and every port: u16 {
+    @state(port) is :out_of_range | :mapped(_, _) | :removing(_)
+      or began_to_rest(@state(port), start)
+  }
 }
 
 pub spec fn only_changed(before: Pool, after: Pool, port: u16) -> Bool {
