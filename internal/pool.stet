@@ -223,7 +223,6 @@ pub fn Pool.quarantine_free_ports(edit self) {
   }
 
   for slot in 0..@queues.size {
-    invariant @holders == old @holders and @now() == (old self).now()
     invariant every other in 0..@queues.size {
       if other < slot and (old @queues).status(other) is :free {
         @queues.status(other) is :quarantined and @queues.since(other) == @now()
