@@ -1,22 +1,7 @@
 # Notes
 
 ## Open questions
-- **Does an evicted mapping's port go straight to the flow that asked?** SPEC.md says that a full
-  range evicts, and also that freed ports rest in quarantine. We take the safer reading: an evicted
-  port rests like any other, so that a late reply to the old flow can't reach the new one. The
-  request that caused the eviction is therefore refused, and told how long to wait. It's served at
-  once only if the quarantine is 0.
-- **Should a request evict while another port is already resting?** Today it evicts one idle mapping
-  each time, so a flow that retries 50 times ends 50 of them. `expire` would have ended them all
-  anyway. The alternative is to evict only when no port is resting, which frees one per quarantine.
-- **Should one host or flow have a limit?** Today one host can take the whole range. So can one flow
-  whose installs keep failing, since each try puts another port in quarantine. The alternative is a
-  quota for each host.
-- **Should ports be hard to guess?** Today their order is predictable, which helps an outsider to
-  forge replies. The alternative is a random choice among the available ones, as in RFC 6056.
-- **Should the table recover from a clock that goes back?** Today it waits for it to catch up. So
-  after one reading that's a day ahead, nothing more expires or leaves quarantine for a day, and the
-  wait in `quarantined` is too short. The alternative is to count only the clock's forward steps.
+None.
 
 ## Rules that must always hold
 1. Two live mappings never share an outer port and protocol.
@@ -39,6 +24,8 @@
 - A mapping that's past its timeout lives until it's expired or evicted, and traffic before then
   saves it.
 - Of mappings that have been idle equally long, the one whose traffic was recorded first is evicted.
+- A request may evict while other ports rest, so each retry of a refused flow can end another idle
+  mapping. A sweep would have ended it anyway.
 - A request whose eviction fails is refused, even if a port left quarantine while it waited.
 - A flow has at most one offer or mapping, and is refused a second. An offer never times out.
 - After a failed install the port goes into quarantine, since a packet has already gone out from it.

@@ -93,6 +93,11 @@ The list is refused whole if an entry's port is outside the range (`:out_of_rang
 
 The table takes your word for the list, so read it only once none of the old daemon's installs or removals can still take effect.
 
+## Limits
+- There's no limit for each host yet. One host can take the whole range, and so can one flow whose installs keep being answered `failed`, since each try puts another port in quarantine.
+- The order of ports is predictable, which helps an outsider to forge replies.
+- After a clock reading that's far ahead, the table waits for the clock to catch up. If one reading is a day ahead, nothing more expires or leaves quarantine for a day, and the wait in `quarantined` is too short.
+
 ## Testing your daemon
 A test that says `with nat` gets a scripted device, whose clock moves only when you say.
 ```stet
