@@ -87,7 +87,7 @@ fn port_name(entry: Entry) -> Text { "{entry.flow.protocol.name} port {entry.out
 pub type Refusal =
   | already_mapped(u16)  // It has this outer port.
   | already_offered
-  | awaiting_removal(u16)  // The device may have its old entry, on this port, until `expire` runs.
+  | awaiting_removal(u16)  // Its old entry, on this port, may be there until `expire` removes it.
   | quarantined(Duration)  // No port is available, but one leaves quarantine after this long.
   | eviction_failed  // The device may still have the evicted entry, so `expire` will try again.
   | full  // Every port is in use, and no mapping has reached its timeout.
