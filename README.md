@@ -118,7 +118,7 @@ test "a failed install leaves nothing on the device" with nat {
 A call can also be scripted as `:loses_request` or `:loses_reply`. `script_removals` does the same for removals, and `latency` makes each install or removal move the clock.
 
 ## What's proved
-Times are by the device's clock, and the table's time is the latest that it has read. Each new flow, sweep and refresh of a mapping reads the clock again. The rules are the same for a table that was resumed, except for how it starts.
+Times are by the device's clock, and the table's time is the latest that it has read. A flow is new if it has no offer, no mapping and no entry that's waiting for removal. Each new flow, sweep and refresh of a mapping reads the clock again. The rules are the same for a table that was resumed, except for how it starts.
 - Two live mappings never share an outer port and protocol, and the two lookups always agree.
 - No call ends a mapping that has had traffic inside its timeout. A refresh restarts that timeout, and nothing else does.
 - `expire` ends just the mappings that had reached their timeouts before it waited for any removal. It asks the device to remove each of their entries, and each that's left over from earlier. `unremoved` is 0 exactly when none is still left over.
