@@ -16,6 +16,15 @@ None.
 8. A resumed table has exactly the mappings that it was given, and offers no port until a full
    quarantine has passed.
 9. Every rule that holds for an ordinary table holds for a resumed one.
+10. A new flow is refused for its host's limit exactly when the host's count has reached it,
+    whichever calls fail or get no answer. That request evicts, installs and removes nothing.
+11. A port counts against a host while it's on offer to one of the host's flows, mapped, waiting for
+    its entry's removal, or resting afterward. It stops at once if the offer is abandoned, and
+    otherwise exactly when its quarantine has passed. The ports that begin to rest at a restart
+    count against nobody.
+12. A limit never ends a mapping or an offer, or shortens a quarantine.
+13. A host that has no limit, or is below it, is served as if there were no limits.
+14. Memory never grows with the hosts that have come and gone.
 
 ## Other rules
 - Each protocol has the whole range to itself, so a request never evicts another protocol's mapping.
@@ -36,10 +45,15 @@ None.
   have rested equally long, the one that was freed first goes first.
 - If the device's clock goes back, the table's time stands still, for every protocol, at the latest
   time that it has read, until the clock catches up. It reads the clock at the start of `resume`, of
-  `expire` and of a new flow's `offer`, when it records traffic, after any install, and after a
-  removal that worked.
+  `expire`, of `usage`, of `hosts` and of a new flow's `offer`, when it records traffic, after any
+  install, and after a removal that worked.
 - An entry that the old table was still trying to remove becomes a mapping like any other when a
   table resumes with it.
-- Addresses are compared as they're given, so 10.0.0.2 and ::ffff:10.0.0.2 are different hosts.
+- Addresses are compared as they're given, so 10.0.0.2 and ::ffff:10.0.0.2 are different hosts. Each
+  has its own count and limit, and the second is listed as IPv6.
+- A host's own limit may be above or below the config's, and is kept even while the host has no
+  ports. Clearing one that was never set does nothing.
+- The wait that comes with `at_limit` goes by the host's ports and limit as they are then. It doesn't
+  promise that a port will be available afterward.
 - A config is refused if it has port 0, an empty range, a timeout of 0 or less, or a negative
   quarantine.
