@@ -124,6 +124,17 @@ pub data Sweep {
   unremoved: Int,  // How many ports stay out of use, since the device may still have their entries.
 }
 
+// The ports that count against a host, for one protocol.
+pub data Usage {
+  host: Addr,
+  offered: Int,
+  mapped: Int,
+  awaiting_removal: Int,
+  resting: Int,  // Its old ports that are still in quarantine.
+}
+
+pub fn Usage.count(self) -> Int uses nothing { @offered + @mapped + @awaiting_removal + @resting }
+
 // An outer port that's held for a flow, until the table that made it confirms or abandons it.
 pub unique type Offer { pub readonly flow: Flow, pub readonly outer_port: u16 } must finish
 
@@ -378,7 +389,7 @@ pub fn Table.offer(edit self, flow: Flow) -> Offer fails Refusal uses Device.now
     }
   }
 
-  ports.advance(read_clock(edit @now))
+  catch_up(edit ports, edit @now)
   if ports.available() is none and ports.longest_idle() is some(idle) {
     // With no quarantine, no port can be resting here, so the evicted one won't jump the queue.
     prove every port: u16 {
@@ -502,6 +513,12 @@ fn Table.record_traffic(edit self, protocol: Protocol, outer_port: u16) {
 fn read_clock(edit now: MonotonicTime) -> MonotonicTime {
   now = max(now, Device.now())
   now
+}
+
+// Brings a pool's time, and its hosts' counts, up to the device's time.
+fn catch_up(edit ports: Pool, edit now: MonotonicTime) {
+  ports.advance(read_clock(edit now))
+  ports.end_rests()
 }
 
 // Ends every mapping that has been idle for its whole timeout, and removes its entry. It also tries
@@ -631,6 +648,24 @@ pub fn Table.outer_port(self, flow: Flow) -> u16? uses nothing {
 pub fn Table.inner_flow(self, protocol: Protocol, outer_port: u16) -> Flow? uses nothing {
   :mapped(inner, _) = @state(protocol, outer_port) else return none
   flow_of(inner, protocol)
+}
+
+// Returns the ports that count against a host. This reads the clock, but doesn't count as traffic
+// or end anything.
+pub fn Table.usage(edit self, host: Addr, protocol: Protocol) -> Usage uses Device.now {
+  catch_up(edit @pools[Int(protocol)], edit @now)
+  @usage_of(host, protocol)
+}
+
+fn Table.usage_of(self, host: Addr, protocol: Protocol) -> Usage {
+  hosts = @pools[Int(protocol)].hosts
+  Usage {
+    host,
+    offered: hosts.held(host, :offered),
+    mapped: hosts.held(host, :mapped),
+    awaiting_removal: hosts.held(host, :removing),
+    resting: hosts.resting(host),
+  }
 }
 
 fn Table.state(self, protocol: Protocol, outer_port: u16) -> State {

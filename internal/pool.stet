@@ -5,6 +5,7 @@
 // An offered port can also go back to free, or straight on to removing if its install goes wrong.
 // When a table resumes, its free ports go straight to quarantined.
 import addr { Endpoint }
+import ./hosts { Hosts, Stage }
 import ./queues { Queues, Slot }
 
 pub type State =
@@ -25,6 +26,8 @@ pub type Pool {
   holders: List<Endpoint>,
   // The slot of each inner end that has an offer, a mapping or an entry that's waiting for removal.
   slots: Map<Endpoint, Slot>,
+  // Call `end_rests` before reading how many ports a host has.
+  pub readonly hosts: Hosts,
 }
   claim @queues.size == Int(@rules.last_port) - Int(@rules.first_port) + 1
   claim @holders.size == @queues.size
@@ -54,7 +57,9 @@ pub fn Pool.new(rules: Rules) -> Pool {
 
   size = Int(rules.last_port) - Int(rules.first_port) + 1
   nobody = Endpoint { address: :v4(0), port: 0 }
-  Pool { rules, queues: Queues.new(size), holders: List.filled(size, nobody), slots: Map() }
+  holders = List.filled(size, nobody)
+  hosts = Hosts.new(rules.quarantine)
+  Pool { rules, queues: Queues.new(size), holders, slots: Map(), hosts }
 }
 
 pub fn Pool.now(self) -> MonotonicTime { @queues.now }
@@ -134,6 +139,10 @@ pub fn Pool.advance(edit self, time: MonotonicTime) {
   @queues.advance(time)
 }
 
+// Stops counting the ports whose quarantine has passed against their hosts. `advance` leaves this
+// out, so that recording traffic never pays for it.
+pub fn Pool.end_rests(edit self) { @hosts.end_rests(@now()) }
+
 pub fn Pool.offer(edit self, port: u16, inner: Endpoint) {
   proved require @is_available(port) and @port_of(inner) is none
   claim @state(port) == :offered(inner) and only_changed(old self, self, port)
@@ -142,6 +151,7 @@ pub fn Pool.offer(edit self, port: u16, inner: Endpoint) {
   @queues.set(slot, :offered)
   @holders[slot] = inner
   @slots[inner] = slot
+  @hosts.offer(inner.address)
 }
 
 pub fn Pool.abandon(edit self, port: u16) {
@@ -151,6 +161,7 @@ pub fn Pool.abandon(edit self, port: u16) {
   slot = @slot(port)
   @queues.set(slot, :free)
   @slots.swap_remove(@holders[slot])
+  @hosts.abandon(@holders[slot].address)
 }
 
 // Records traffic, which turns an offer into a mapping or keeps a mapping alive.
@@ -159,7 +170,9 @@ pub fn Pool.touch(edit self, port: u16) {
   claim holder_of((old self).state(port)) is some(inner) and @state(port) == :mapped(inner, @now())
   claim only_changed(old self, self, port)
 
-  @queues.set(@slot(port), :mapped)
+  slot = @slot(port)
+  if @queues.status(slot) is :offered { @hosts.move(@holders[slot].address, :offered, :mapped) }
+  @queues.set(slot, :mapped)
 }
 
 // Takes a port from its holder. Until it's released, nobody can have it, and the holder can't have
@@ -172,7 +185,10 @@ pub fn Pool.revoke(edit self, port: u16) {
     @queues.count(:mapped) == (old self).queues.count(:mapped) - 1
   }
 
-  @queues.set(@slot(port), :removing)
+  slot = @slot(port)
+  stage = if @queues.status(slot) is :offered { Stage.offered } else { Stage.mapped }
+  @hosts.move(@holders[slot].address, stage, :removing)
+  @queues.set(slot, :removing)
 }
 
 // Revokes the port of every mapping that has reached its timeout, and returns how many there were.
@@ -212,9 +228,10 @@ pub fn Pool.release(edit self, port: u16) {
   slot = @slot(port)
   @queues.set(slot, :quarantined)
   @slots.swap_remove(@holders[slot])
+  @hosts.release(@holders[slot].address, @now())
 }
 
-// Starts the quarantine of every free port, lowest first.
+// Starts the quarantine of every free port, lowest first. They count against nobody.
 pub fn Pool.quarantine_free_ports(edit self) {
   claim @rules == old @rules and @now() == (old self).now()
   claim every port: u16 {

@@ -1,5 +1,6 @@
 // Runs generated steps on a table and on a slow model that's written from SPEC.md and NOTES.md.
-import nat { Config, Device, Entry, Flow, Offer, Outcome, Protocol, Refusal, Sweep, Table }
+import addr { Addr }
+import nat { Config, Device, Entry, Flow, Offer, Outcome, Protocol, Refusal, Sweep, Table, Usage }
 import random
 
 with nat
@@ -15,12 +16,14 @@ type Step =
   | refresh(Host, Protocol)
   | refresh_inbound(Host, Protocol)
   | expire(Outcome, Outcome)  // Its removals have these outcomes in turn.
+  | usage(Host, Protocol)
   | restart
   | wait(u8)
   | set_clock_back(u8)
   | set_latency(u8)
 
-data Timed { entry: Entry, at: Duration }
+// Only a port that began to rest at a restart is nobody's.
+data Timed { entry: Entry, at: Duration, is_nobodys: Bool = false }
 
 type Model {
   quarantine: Duration,
@@ -57,6 +60,24 @@ fn Model.idle(self) -> List<Timed> {
 
 fn Model.outer_port(self, flow: Flow) -> u16? {
   @live.first_where(mapping => mapping.entry.flow == flow)?.entry.outer_port
+}
+
+fn belongs_to(entry: Entry, host: Addr, protocol: Protocol) -> Bool {
+  entry.flow.address == host and entry.flow.protocol == protocol
+}
+
+fn Model.usage_at(self, host: Addr, protocol: Protocol, time: Duration) -> Usage {
+  Usage {
+    host,
+    offered: @offers.count(entry => belongs_to(entry, host, protocol)),
+    mapped: @live.count(mapping => belongs_to(mapping.entry, host, protocol)),
+    awaiting_removal: @unremoved.count(entry => belongs_to(entry, host, protocol)),
+    resting: @resting.count(rest => {
+      belongs_to(rest.entry, host, protocol)
+        and not rest.is_nobodys
+        and time < rest.at + @quarantine
+    }),
+  }
 }
 
 fn Model.read_clock(edit self) { @now = max(@now, @clock) }
@@ -132,7 +153,7 @@ fn Model.resume(edit self) {
       // Only the protocol of a resting port's flow matters.
       entry = Entry { flow: flow_from(0, protocol), outer_port }
       if not @installed.any(other => place_of(other) == place_of(entry)) {
-        @resting.push(Timed { entry, at: @now })
+        @resting.push(Timed { entry, at: @now, is_nobodys: true })
       }
     }
   }
@@ -190,6 +211,11 @@ fn take_step(edit table: Table, edit offers: List<Offer>, edit model: Model, ste
       for entry in found { model.record_traffic(entry) }
     }
     :expire(first, second) => expire(edit table, edit model, [first, second])
+    :usage(host, protocol) => {
+      address = flow_from(host, protocol).address
+      model.read_clock()
+      expect table.usage(address, protocol) == model.usage_at(address, protocol, model.now)
+    }
     :restart => {
       while offers.pop() is some(offer) { table.abandon(take offer) }
       table = Table.resume(table.config, Device.entries)
@@ -276,7 +302,7 @@ fn busy_step(edit rng: random.Rng) -> Step {
   host = rng.below(6)
   protocol = if rng.below(2) == 0 { Protocol.udp } else { Protocol.all[rng.below(3)] }
   outcome = if rng.below(2) == 0 { Outcome.works } else { Outcome.all[rng.below(4)] }
-  match rng.below(28) {
+  match rng.below(31) {
     0..=8 => :offer(host, protocol, outcome)
     9..=13 => :confirm(u8(rng.below(9)), outcome)
     14 => :abandon(u8(rng.below(9)))
@@ -286,6 +312,7 @@ fn busy_step(edit rng: random.Rng) -> Step {
     20 => :set_latency(u8(if rng.below(2) == 0 { 0 } else { rng.below(3) }))
     21 => :set_clock_back(u8(rng.below(4)))
     22 if rng.below(4) == 0 => :restart
+    23..=25 => :usage(host, protocol)
     else => :wait(u8(rng.below(4)))
   }
 }

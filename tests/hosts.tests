@@ -1,0 +1,88 @@
+// The ports that each host ties up.
+import addr { Addr }
+import nat { Config, Device, Entry, Flow, InstallError, Outcome, Protocol, Table, Usage }
+
+with nat
+
+const a = Addr.v4(0x0a00_0002)
+const b = Addr.v4(0x0a00_0003)
+
+const unlimited = Config { first_port: 4000, last_port: 4007 }
+
+// A host's nth flow.
+fn flow(host: Addr, n: u16, protocol: Protocol = :udp) -> Flow {
+  Flow { address: host, port: 5000 + n, protocol }
+}
+
+// Offers a flow a port and confirms it.
+fn open(edit table: Table, new_flow: Flow) -> u16 {
+  offer = table.offer(new_flow)
+  outer_port = offer.outer_port
+  table.confirm(take offer)
+  outer_port
+}
+
+fn no_ports(host: Addr) -> Usage {
+  Usage { host, offered: 0, mapped: 0, awaiting_removal: 0, resting: 0 }
+}
+
+test "a port counts against its host from its offer until exactly the end of its quarantine" {
+  var table = Table.new(unlimited)
+  offer = table.offer(flow(a, 1))
+  expect table.usage(a, :udp) == Usage { ..no_ports(a), offered: 1 }
+  table.confirm(take offer)
+  expect table.usage(a, :udp) == Usage { ..no_ports(a), mapped: 1 }
+  expect table.usage(a, :tcp) == no_ports(a) and table.usage(b, :udp) == no_ports(b)
+
+  Device.advance(5m)
+  Device.script_removals([each(Outcome.refuses, :loses_request, :loses_reply)])
+  _ = table.expire()
+  Device.advance(1h)
+  expect table.usage(a, :udp) == Usage { ..no_ports(a), awaiting_removal: 1 }
+
+  _ = table.expire()
+  Device.advance(2m - 1us)
+  expect table.usage(a, :udp) == Usage { ..no_ports(a), resting: 1 }
+  Device.advance(1us)
+  expect table.usage(a, :udp) == no_ports(a)
+}
+
+test "an abandoned offer stops counting at once" {
+  var table = Table.new(unlimited)
+  table.abandon(table.offer(flow(a, 1)))
+  expect table.usage(a, :udp) == no_ports(a)
+}
+
+test "a port that has rested counts against its new host only" {
+  var table = Table.new(Config { first_port: 4000, last_port: 4000, quarantine: each(0s, 2m) })
+  Device.script_installs([:refuses])
+  expect open(edit table, flow(a, 1)) fails InstallError.failed
+  Device.advance(table.config.quarantine)
+  expect open(edit table, flow(b, 1)) == 4000
+  expect table.usage(a, :udp) == no_ports(a)
+  expect table.usage(b, :udp) == Usage { ..no_ports(b), mapped: 1 }
+}
+
+test "resumed mappings count, and the ports that rest at a restart count against nobody" {
+  var table = Table.resume(unlimited, [Entry { flow: flow(a, 1), outer_port: 4001 }])
+  expect table.usage(a, :udp) == Usage { ..no_ports(a), mapped: 1 }
+  expect table.usage(:v4(0), :udp) == no_ports(:v4(0))
+}
+
+test "asking for a host's use isn't traffic, and ends nothing" {
+  var table = Table.new(unlimited)
+  _ = open(edit table, flow(a, 1))
+  Device.advance(1h)
+  expect table.usage(a, :udp).mapped == 1 and Device.remove never called
+  expect table.expire().expired == 1
+}
+
+test "a port that has stopped counting doesn't start again when the clock goes back" {
+  var table = Table.new(unlimited)
+  Device.script_installs([:refuses])
+  expect open(edit table, flow(a, 1)) fails InstallError.failed
+  Device.advance(2m)
+  expect table.usage(b, :tcp) == no_ports(b)
+  Device.advance(-2m)
+  expect table.usage(a, :udp) == no_ports(a)
+}
