@@ -657,6 +657,19 @@ pub fn Table.usage(edit self, host: Addr, protocol: Protocol) -> Usage uses Devi
   @usage_of(host, protocol)
 }
 
+// Returns the use of each host that has a port, with the highest count first. Ties go to IPv4, and
+// then to the lower address. Like `usage`, this only reads the clock.
+pub fn Table.hosts(edit self, protocol: Protocol) -> List<Usage> uses Device.now {
+  catch_up(edit @pools[Int(protocol)], edit @now)
+  var usages = @pools[Int(protocol)].hosts.addresses().map(host => @usage_of(host, protocol))
+  usages.sort_with(is_listed_before)
+  usages
+}
+
+fn is_listed_before(a: Usage, b: Usage) -> Bool {
+  if a.count() == b.count() { a.host.is_before(b.host) } else { a.count() > b.count() }
+}
+
 fn Table.usage_of(self, host: Addr, protocol: Protocol) -> Usage {
   hosts = @pools[Int(protocol)].hosts
   Usage {

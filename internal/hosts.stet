@@ -27,6 +27,9 @@ pub fn Hosts.new(quarantine: Duration) -> Hosts {
   Hosts { quarantine, tallies: Map(), rests: Deque() }
 }
 
+// Returns the hosts that have a port, in no particular order.
+pub fn Hosts.addresses(self) -> List<Addr> { @tallies.keys() }
+
 pub fn Hosts.held(self, host: Addr, stage: Stage) -> Int {
   if @tallies.get(host) is some(tally) { tally.held[Int(stage)] } else { 0 }
 }

@@ -6,6 +6,7 @@ with nat
 
 const a = Addr.v4(0x0a00_0002)
 const b = Addr.v4(0x0a00_0003)
+const c = Addr.v4(0x0a00_000a)
 
 const unlimited = Config { first_port: 4000, last_port: 4007 }
 
@@ -67,13 +68,15 @@ test "resumed mappings count, and the ports that rest at a restart count against
   var table = Table.resume(unlimited, [Entry { flow: flow(a, 1), outer_port: 4001 }])
   expect table.usage(a, :udp) == Usage { ..no_ports(a), mapped: 1 }
   expect table.usage(:v4(0), :udp) == no_ports(:v4(0))
+  expect table.hosts(:udp).size == 1 and table.hosts(:tcp).is_empty()
 }
 
 test "asking for a host's use isn't traffic, and ends nothing" {
   var table = Table.new(unlimited)
   _ = open(edit table, flow(a, 1))
   Device.advance(1h)
-  expect table.usage(a, :udp).mapped == 1 and Device.remove never called
+  expect table.usage(a, :udp).mapped == 1 and table.hosts(:udp).size == 1
+  expect Device.remove never called
   expect table.expire().expired == 1
 }
 
@@ -85,4 +88,40 @@ test "a port that has stopped counting doesn't start again when the clock goes b
   expect table.usage(b, :tcp) == no_ports(b)
   Device.advance(-2m)
   expect table.usage(a, :udp) == no_ports(a)
+}
+
+test "hosts are listed by their counts, until their ports have rested" {
+  loopback = Addr.v6(0, 1)
+  var table = Table.new(unlimited)
+  for new_flow in [flow(loopback, 1), flow(c, 1), flow(a, 1), flow(b, 1), flow(b, 2)] {
+    _ = open(edit table, new_flow)
+  }
+
+  counts = [(b, 2), (a, 1), (c, 1), (loopback, 1)]
+  expect table.hosts(:udp) == counts.map(((host, mapped)) => Usage { ..no_ports(host), mapped })
+  expect table.hosts(:tcp).is_empty()
+
+  Device.advance(300s)
+  expect table.expire().expired == 5
+  Device.advance(119s)
+  expect table.hosts(:udp) == counts.map(((host, resting)) => Usage { ..no_ports(host), resting })
+  Device.advance(1s)
+  expect table.hosts(:udp).is_empty()
+}
+
+test "hosts that tie are listed by address, and an IPv4-mapped address is an IPv6 host" {
+  in_order = [
+    Addr.v4(0),
+    a,
+    :v4(0xffff_ffff),
+    :v6(0, 0),
+    :v6(0, 0xffff_0a00_0002),
+    :v6(0, u64.max_value()),
+    :v6(1, 0),
+    :v6(u64.max_value(), 0),
+  ]
+
+  var table = Table.new(unlimited)
+  for host in reverse in_order { _ = open(edit table, flow(host, 1)) }
+  expect table.hosts(:udp).map(usage => usage.host) == in_order
 }

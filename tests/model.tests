@@ -17,6 +17,7 @@ type Step =
   | refresh_inbound(Host, Protocol)
   | expire(Outcome, Outcome)  // Its removals have these outcomes in turn.
   | usage(Host, Protocol)
+  | hosts(Protocol)
   | restart
   | wait(u8)
   | set_clock_back(u8)
@@ -78,6 +79,10 @@ fn Model.usage_at(self, host: Addr, protocol: Protocol, time: Duration) -> Usage
         and time < rest.at + @quarantine
     }),
   }
+}
+
+fn count_of(usage: Usage) -> Int {
+  usage.offered + usage.mapped + usage.awaiting_removal + usage.resting
 }
 
 fn Model.read_clock(edit self) { @now = max(@now, @clock) }
@@ -216,6 +221,16 @@ fn take_step(edit table: Table, edit offers: List<Offer>, edit model: Model, ste
       model.read_clock()
       expect table.usage(address, protocol) == model.usage_at(address, protocol, model.now)
     }
+    :hosts(protocol) => {
+      model.read_clock()
+      usages = [0, 2, 4].map(host => {
+        model.usage_at(flow_from(host, protocol).address, protocol, model.now)
+      })
+
+      // The sort is stable, and the addresses are in order already.
+      listed = usages.filter(usage => count_of(usage) > 0).sorted_by(usage => -count_of(usage))
+      expect table.hosts(protocol) == listed
+    }
     :restart => {
       while offers.pop() is some(offer) { table.abandon(take offer) }
       table = Table.resume(table.config, Device.entries)
@@ -312,7 +327,8 @@ fn busy_step(edit rng: random.Rng) -> Step {
     20 => :set_latency(u8(if rng.below(2) == 0 { 0 } else { rng.below(3) }))
     21 => :set_clock_back(u8(rng.below(4)))
     22 if rng.below(4) == 0 => :restart
-    23..=25 => :usage(host, protocol)
+    23..=24 => :usage(host, protocol)
+    25 => :hosts(protocol)
     else => :wait(u8(rng.below(4)))
   }
 }
