@@ -38,6 +38,10 @@ pub data Config {
   udp_timeout: Duration = 5m,
   icmp_timeout: Duration = 1m,
   quarantine: Duration = 2m,
+  // How many ports each host may tie up. A limit of 0 allows no new flows.
+  tcp_limit: u16? = none,
+  udp_limit: u16? = none,
+  icmp_limit: u16? = none,
 }
 
 pub fn Config.timeout(self, protocol: Protocol) -> Duration uses nothing {
@@ -45,6 +49,14 @@ pub fn Config.timeout(self, protocol: Protocol) -> Duration uses nothing {
     :tcp => @tcp_timeout
     :udp => @udp_timeout
     :icmp => @icmp_timeout
+  }
+}
+
+pub fn Config.limit(self, protocol: Protocol) -> u16? uses nothing {
+  match protocol {
+    :tcp => @tcp_limit
+    :udp => @udp_limit
+    :icmp => @icmp_limit
   }
 }
 
@@ -91,6 +103,9 @@ pub type Refusal =
   | quarantined(Duration)  // No port is available, but one leaves quarantine after this long.
   | eviction_failed  // The device may still have the evicted entry, so `expire` will try again.
   | full  // Every port is in use, and no mapping has reached its timeout.
+  // Its host's count has reached this limit. The wait is how long until enough of the host's ports
+  // have rested to bring it below, or none if all of those that are resting wouldn't be enough.
+  | at_limit(u16, Duration?)
 
 Refusal is Shown {
   fn text(self) -> Text {
@@ -101,6 +116,8 @@ Refusal is Shown {
       :quarantined(wait) => "no outer port leaves quarantine for another {wait}"
       :eviction_failed => "the device didn't remove the evicted mapping's entry"
       :full => "every outer port is in use"
+      :at_limit(limit, none) => "the host has reached its limit of {limit}"
+      :at_limit(limit, some(wait)) => "the host has reached its limit of {limit} for another {wait}"
     }
   }
 }
@@ -131,6 +148,7 @@ pub data Usage {
   mapped: Int,
   awaiting_removal: Int,
   resting: Int,  // Its old ports that are still in quarantine.
+  limit: u16?,   // The limit that's in force.
 }
 
 pub fn Usage.count(self) -> Int uses nothing { @offered + @mapped + @awaiting_removal + @resting }
@@ -320,7 +338,8 @@ fn rules_for(config: Config, protocol: Protocol) -> Rules {
 
 // Holds an outer port for a new flow. If none is available, this first evicts the protocol's
 // longest idle mapping, provided that it has reached its timeout. An evicted port rests like any
-// other, so unless the quarantine is 0, expect `:quarantined` and ask again later.
+// other, so unless the quarantine is 0, expect `:quarantined` and ask again later. A host that has
+// reached its limit is refused before any of that.
 pub fn Table.offer(edit self, flow: Flow) -> Offer fails Refusal uses Device.now, Device.remove {
   spec before = (old self).pool(flow.protocol)
   spec is_new = before.port_of(flow.inner()) is none
@@ -390,6 +409,10 @@ pub fn Table.offer(edit self, flow: Flow) -> Offer fails Refusal uses Device.now
   }
 
   catch_up(edit ports, edit @now)
+  if @config.limit(flow.protocol) is some(limit) and ports.hosts.count(flow.address) >= limit {
+    fail :at_limit(limit, ports.hosts.wait(flow.address, limit, @now))
+  }
+
   if ports.available() is none and ports.longest_idle() is some(idle) {
     // With no quarantine, no port can be resting here, so the evicted one won't jump the queue.
     prove every port: u16 {
@@ -678,6 +701,7 @@ fn Table.usage_of(self, host: Addr, protocol: Protocol) -> Usage {
     mapped: hosts.held(host, :mapped),
     awaiting_removal: hosts.held(host, :removing),
     resting: hosts.resting(host),
+    limit: @config.limit(protocol),
   }
 }
 

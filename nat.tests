@@ -61,6 +61,9 @@ test "the defaults are the ones in README.md" {
     udp_timeout: 5m,
     icmp_timeout: 1m,
     quarantine: 2m,
+    tcp_limit: none,
+    udp_limit: none,
+    icmp_limit: none,
   }
 }
 
@@ -445,6 +448,8 @@ test "failures say what went wrong" {
   expect "{ConfigError.timeout_not_positive(:udp)}" == "udp_timeout has to be more than 0"
   expect "{Refusal.quarantined(1.5s)}" == "no outer port leaves quarantine for another 1.5s"
   expect "{Refusal.awaiting_removal(80)}" == "the flow's old entry on port 80 isn't removed yet"
+  expect "{Refusal.at_limit(2, none)}" == "the host has reached its limit of 2"
+  expect "{Refusal.at_limit(2, 5s)}" == "the host has reached its limit of 2 for another 5s"
   expect "{InstallError.failed}" == "the device couldn't install the entry"
 
   entry = Entry { flow: flow_from(1), outer_port: 80 }

@@ -39,6 +39,18 @@ pub fn Hosts.resting(self, host: Addr) -> Int {
   if @tallies.get(host) is some(tally) { tally.rests.size } else { 0 }
 }
 
+pub fn Hosts.count(self, host: Addr) -> Int {
+  if @tallies.get(host) is some(tally) { tally.count() } else { 0 }
+}
+
+// Returns how long until a host that has reached this limit is below it, if its resting ports are
+// enough to bring it there.
+pub fn Hosts.wait(self, host: Addr, limit: u16, now: MonotonicTime) -> Duration? {
+  tally = try @tallies.get(host)
+  freed = try tally.rests.get(tally.count() - limit)
+  @quarantine - (now - freed)
+}
+
 pub fn Hosts.offer(edit self, host: Addr) {
   @tallies.get_or_insert(host, Tally {}).held[Int(Stage.offered)] += 1
 }

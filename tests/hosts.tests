@@ -1,6 +1,6 @@
-// The ports that each host ties up.
+// The ports that each host ties up, and the limits on them.
 import addr { Addr }
-import nat { Config, Device, Entry, Flow, InstallError, Outcome, Protocol, Table, Usage }
+import nat { Config, Device, Entry, Flow, InstallError, Outcome, Protocol, Refusal, Table, Usage }
 
 with nat
 
@@ -9,6 +9,7 @@ const b = Addr.v4(0x0a00_0003)
 const c = Addr.v4(0x0a00_000a)
 
 const unlimited = Config { first_port: 4000, last_port: 4007 }
+const limited = Config { ..unlimited, udp_limit: 2 }
 
 // A host's nth flow.
 fn flow(host: Addr, n: u16, protocol: Protocol = :udp) -> Flow {
@@ -24,7 +25,7 @@ fn open(edit table: Table, new_flow: Flow) -> u16 {
 }
 
 fn no_ports(host: Addr) -> Usage {
-  Usage { host, offered: 0, mapped: 0, awaiting_removal: 0, resting: 0 }
+  Usage { host, offered: 0, mapped: 0, awaiting_removal: 0, resting: 0, limit: none }
 }
 
 test "a port counts against its host from its offer until exactly the end of its quarantine" {
@@ -124,4 +125,102 @@ test "hosts that tie are listed by address, and an IPv4-mapped address is an IPv
   var table = Table.new(unlimited)
   for host in reverse in_order { _ = open(edit table, flow(host, 1)) }
   expect table.hosts(:udp).map(usage => usage.host) == in_order
+}
+
+test "open offers and mappings count toward a limit, for their host and protocol only" {
+  var table = Table.new(limited)
+  expect open(edit table, flow(a, 1)) == 4000
+  offer = table.offer(flow(a, 2))
+  expect offer.outer_port == 4001
+  expect open(edit table, flow(a, 3)) fails Refusal.at_limit(2, none)
+  expect open(edit table, flow(a, 1)) fails Refusal.already_mapped(4000)
+  expect open(edit table, flow(a, 2)) fails Refusal.already_offered
+
+  others = [flow(b, 1), flow(a, 1, :tcp), flow(a, 2, :tcp), flow(a, 3, :tcp)]
+  outer_ports = others.map(other => open(edit table, other) catch e { panic("{e}") })
+  expect outer_ports == [4002, 4000, 4001, 4002]
+
+  table.abandon(take offer)
+  expect open(edit table, flow(a, 3)) == 4003
+}
+
+test "a flow whose installs keep failing ties up only its host's share" {
+  var table = Table.new(limited)
+  Device.script_installs([:refuses, :refuses])
+  expect open(edit table, flow(a, 1)) fails InstallError.failed
+  Device.advance(30s)
+  expect open(edit table, flow(a, 1)) fails InstallError.failed
+
+  Device.advance(10s)
+  expect open(edit table, flow(a, 1)) fails Refusal.at_limit(2, 80s)
+  expect open(edit table, flow(b, 1)) == 4002
+  Device.advance(79s)
+  expect open(edit table, flow(a, 1)) fails Refusal.at_limit(2, 1s)
+  Device.advance(1s)
+  expect open(edit table, flow(a, 1)) == 4003
+}
+
+test "an entry that's awaiting removal counts, and gives a wait only once it's removed" {
+  var table = Table.new(limited)
+  Device.script_installs([each(Outcome.loses_request, :loses_reply)])
+  expect open(edit table, flow(a, 1)) fails InstallError.no_answer
+  expect open(edit table, flow(a, 2)) == 4001
+
+  Device.advance(3m)
+  expect open(edit table, flow(a, 1)) fails Refusal.awaiting_removal(4000)
+  expect open(edit table, flow(a, 3)) fails Refusal.at_limit(2, none)
+  _ = table.expire()
+  expect open(edit table, flow(a, 3)) fails Refusal.at_limit(2, 2m)
+  expect table.usage(a, :udp) == Usage { ..no_ports(a), mapped: 1, resting: 1, limit: 2 }
+
+  Device.advance(2m)
+  expect open(edit table, flow(a, 3)) == 4002
+}
+
+// A table whose three ports have been idle for their whole timeout. The first two are A's.
+fn idle_table(quarantine: Duration) -> Table {
+  var table = Table.new(Config { ..limited, last_port: 4002, quarantine })
+  for new_flow in [flow(a, 1), flow(a, 2), flow(b, 1)] { _ = open(edit table, new_flow) }
+  Device.advance(5m)
+  table
+}
+
+test "a host at its limit evicts nothing, and its evicted port counts while it rests" {
+  var table = idle_table(quarantine: 2m)
+  expect open(edit table, flow(a, 3)) fails Refusal.at_limit(2, none)
+  expect Device.remove never called
+
+  expect open(edit table, flow(c, 1)) fails Refusal.quarantined(2m)
+  expect table.outer_port(flow(a, 1)) is none
+  expect open(edit table, flow(a, 3)) fails Refusal.at_limit(2, 2m)
+  expect Device.remove.calls.size == 1 and Device.install.calls.size == 3
+}
+
+test "with no quarantine, an evicted port stops counting at once" {
+  var table = idle_table(quarantine: 0s)
+  expect open(edit table, flow(a, 3)) fails Refusal.at_limit(2, none)
+  expect Device.remove never called
+
+  expect open(edit table, flow(c, 1)) == 4000
+  expect open(edit table, flow(a, 3)) == 4001
+  expect table.outer_port(flow(a, 2)) is none
+}
+
+test "a host that's over its limit resumes with all of its mappings" {
+  entries =
+    List.filled_by(3, at => Entry { flow: flow(a, u16(at + 1)), outer_port: u16(4000 + at) })
+  var table = Table.resume(limited, entries)
+  expect entries.all(entry => table.outer_port(entry.flow) == entry.outer_port)
+  expect open(edit table, flow(a, 4)) fails Refusal.at_limit(2, none)
+  expect open(edit table, flow(b, 1)) fails Refusal.quarantined(2m)
+  expect table.usage(b, :udp) == Usage { ..no_ports(b), limit: 2 }
+
+  Device.advance(2m)
+  expect open(edit table, flow(b, 1)) == 4003
+}
+
+test "a limit of 0 allows no new flows" {
+  var table = Table.new(Config { ..unlimited, icmp_limit: 0 })
+  expect open(edit table, flow(a, 1, :icmp)) fails Refusal.at_limit(0, none)
+  expect table.hosts(:icmp).is_empty()
 }

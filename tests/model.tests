@@ -9,6 +9,13 @@ const ports: List<u16> = [4000, 4001, 4002]
 
 type Host = Int where 0 <= it < 6
 
+type Limit = u16 where it <= 3
+
+// The config's limit for each protocol.
+type Limits = [Limit?; 3]
+
+const no_limits: Limits = [none, none, none]
+
 type Step =
   | offer(Host, Protocol, Outcome)  // The outcome is that of any eviction.
   | confirm(u8, Outcome)            // The number picks one of the open offers.
@@ -28,6 +35,7 @@ data Timed { entry: Entry, at: Duration, is_nobodys: Bool = false }
 
 type Model {
   quarantine: Duration,
+  limits: Limits,
   clock: Duration = 0s,
   now: Duration = -1000h,  // The latest time that the table has read.
   latency: Duration = 0s,
@@ -78,11 +86,23 @@ fn Model.usage_at(self, host: Addr, protocol: Protocol, time: Duration) -> Usage
         and not rest.is_nobodys
         and time < rest.at + @quarantine
     }),
+    limit: @limits[Int(protocol)],
   }
 }
 
 fn count_of(usage: Usage) -> Int {
   usage.offered + usage.mapped + usage.awaiting_removal + usage.resting
+}
+
+// Finds the wait by trying each time at which any port leaves quarantine.
+fn Model.limit_refusal(self, flow: Flow) -> Refusal? {
+  usage = @usage_at(flow.address, flow.protocol, @now)
+  limit = try usage.limit
+  if count_of(usage) < limit { return none }
+  times_below = @resting
+    .map(rest => rest.at + @quarantine)
+    .filter(time => count_of(@usage_at(flow.address, flow.protocol, time)) < limit)
+  :at_limit(limit, times_below.min().map(time => time - @now))
 }
 
 fn Model.read_clock(edit self) { @now = max(@now, @clock) }
@@ -127,6 +147,7 @@ fn Model.request(edit self, flow: Flow, outcome: Outcome) -> Refusal? {
   }
 
   @read_clock()
+  if @limit_refusal(flow) is some(refusal) { return refusal }
   idle = @idle().filter(mapping => mapping.entry.flow.protocol == flow.protocol)
   if @next_port(flow.protocol) is none and idle.min_by(mapping => mapping.at) is some(oldest) {
     Device.script_removals([outcome])
@@ -280,9 +301,9 @@ fn expect_agreement(table: Table, model: Model) {
   expect Set.of(entries.map(entry => entry.flow)).size == entries.size
 }
 
-fn compare(steps: [Step], quarantine: Duration) {
+fn compare(steps: [Step], quarantine: Duration, limits: Limits) {
   free = Protocol.all.flat_map(protocol => ports.map(port => (protocol, port)))
-  var model = Model { quarantine, free }, offers = List<Offer>()
+  var model = Model { quarantine, limits, free }, offers = List<Offer>()
   var table = Table.new(Config {
     first_port: 4000,
     last_port: 4002,
@@ -290,6 +311,9 @@ fn compare(steps: [Step], quarantine: Duration) {
     udp_timeout: timeout(:udp),
     icmp_timeout: timeout(:icmp),
     quarantine,
+    tcp_limit: limits[0],
+    udp_limit: limits[1],
+    icmp_limit: limits[2],
   }) catch _ {
     panic("the config is valid")
   }
@@ -302,15 +326,22 @@ fn compare(steps: [Step], quarantine: Duration) {
   for offer in take offers { table.abandon(take offer) }
 }
 
-test "a table agrees with the model" (steps: List<Step>, seconds: u8) {
-  compare(steps, Int(seconds) * 1s)
+test "a table agrees with the model" (steps: List<Step>, seconds: u8, limits: Limits) {
+  compare(steps, Int(seconds) * 1s, each(no_limits, limits))
 }
 
 // Generated lists are short and seldom fill a range. These runs are long, and mostly ask for ports.
 test "a table agrees with the model under pressure" (seed: u64) {
   var rng = random.new(seed)
   quarantine = rng.below(4) * 1s
-  compare(List.filled_by(300, _ => busy_step(edit rng)), quarantine)
+  compare(List.filled_by(300, _ => busy_step(edit rng)), quarantine, no_limits)
+}
+
+// Quarantines are longer here, so that a host often has several ports resting.
+test "a table with limits agrees with the model under pressure" (seed: u64, limits: Limits) {
+  var rng = random.new(seed)
+  quarantine = rng.below(20) * 1s
+  compare(List.filled_by(300, _ => busy_step(edit rng)), quarantine, limits)
 }
 
 fn busy_step(edit rng: random.Rng) -> Step {
