@@ -156,6 +156,9 @@ pub fn Usage.count(self) -> Int uses nothing { @offered + @mapped + @awaiting_re
 // An outer port that's held for a flow, until the table that made it confirms or abandons it.
 pub unique type Offer { pub readonly flow: Flow, pub readonly outer_port: u16 } must finish
 
+// The limits that single hosts have been given, which override the config's.
+type OwnLimits = Map<(Addr, Protocol), u16>
+
 // It's unique because a copy would hand out the same ports again.
 pub unique type Table {
   pub readonly config: Config,
@@ -164,6 +167,7 @@ pub unique type Table {
   pools: [Pool; 3],
   // The protocol whose entries `expire` removes first.
   leader: Protocol = :tcp,
+  own_limits: OwnLimits = Map(),
 }
   claim @config.quarantine >= 0s
   claim @pool(:tcp).rules.timeout == @config.tcp_timeout
@@ -409,7 +413,8 @@ pub fn Table.offer(edit self, flow: Flow) -> Offer fails Refusal uses Device.now
   }
 
   catch_up(edit ports, edit @now)
-  if @config.limit(flow.protocol) is some(limit) and ports.hosts.count(flow.address) >= limit {
+  if limit_for(@config, @own_limits, flow.address, flow.protocol) is some(limit)
+      and ports.hosts.count(flow.address) >= limit {
     fail :at_limit(limit, ports.hosts.wait(flow.address, limit, @now))
   }
 
@@ -673,6 +678,21 @@ pub fn Table.inner_flow(self, protocol: Protocol, outer_port: u16) -> Flow? uses
   flow_of(inner, protocol)
 }
 
+// Gives a host its own limit, which overrides the config's until it's cleared. A limit that's below
+// the host's count only stops new flows. A resumed table doesn't have the old one's.
+pub fn Table.set_limit(edit self, host: Addr, protocol: Protocol, limit: u16) uses nothing {
+  @own_limits[(host, protocol)] = limit
+}
+
+// Puts a host back under the config's limit, if there is one.
+pub fn Table.clear_limit(edit self, host: Addr, protocol: Protocol) uses nothing {
+  @own_limits.swap_remove((host, protocol))
+}
+
+fn limit_for(config: Config, own_limits: OwnLimits, host: Addr, protocol: Protocol) -> u16? {
+  if own_limits.get((host, protocol)) is some(own) { own } else { config.limit(protocol) }
+}
+
 // Returns the ports that count against a host. This reads the clock, but doesn't count as traffic
 // or end anything.
 pub fn Table.usage(edit self, host: Addr, protocol: Protocol) -> Usage uses Device.now {
@@ -701,7 +721,7 @@ fn Table.usage_of(self, host: Addr, protocol: Protocol) -> Usage {
     mapped: hosts.held(host, :mapped),
     awaiting_removal: hosts.held(host, :removing),
     resting: hosts.resting(host),
-    limit: @config.limit(protocol),
+    limit: limit_for(@config, @own_limits, host, protocol),
   }
 }
 

@@ -412,6 +412,27 @@ test "lost calls and replies neither double up a port nor leak one" {
   expect table.open(flow_from(7)) != table.open(flow_from(8))
 }
 
+test "lost calls and replies never let a host have more entries than its limit, or leak its share" {
+  var table = table_of(4)
+  host = flow_from(1).address
+  table.set_limit(host, :udp, 2)
+
+  // As above, `Device` forbids an install that lands after its own removal.
+  simulate(except: [:late_request], () => {
+    for port in 1..=6 {
+      _ = table.open(Flow { ..flow_from(1), port: u16(port) }) catch _ { 0 }
+      expect Device.entries.size <= table.usage(host, :udp).count() <= 2
+      Device.advance(20s)
+      if port % 2 == 0 { _ = table.expire() }
+    }
+  })
+
+  Device.advance(30s)
+  expect table.expire().unremoved == 0
+  Device.advance(10s)
+  expect table.hosts(:udp).is_empty()
+}
+
 test "the scripted device follows its script in order, and then works" {
   entries = List.filled_by(4, at => Entry { flow: flow_from(at), outer_port: u16(4000 + at) })
   Device.script_installs([:refuses, :loses_request])

@@ -224,3 +224,47 @@ test "a limit of 0 allows no new flows" {
   expect open(edit table, flow(a, 1, :icmp)) fails Refusal.at_limit(0, none)
   expect table.hosts(:icmp).is_empty()
 }
+
+test "a host's own limit overrides the config's, and a lower one only stops new flows" {
+  var table = Table.new(limited)
+  table.set_limit(a, :udp, 4)
+  for n in 1..=4 {
+    if n > 1 { Device.advance(10s) }
+    _ = open(edit table, flow(a, u16(n)))
+  }
+
+  table.clear_limit(a, :udp)
+  expect table.usage(a, :udp) == Usage { ..no_ports(a), mapped: 4, limit: 2 }
+
+  // The sweeps are at 300, 310, 320 and 330 seconds.
+  Device.advance(260s)
+  for sweep in 1..=4 {
+    Device.advance(10s)
+    expect table.expire().expired == 1
+    if sweep == 2 {
+      expect open(edit table, flow(a, 5)) fails Refusal.at_limit(2, none)
+    }
+  }
+
+  expect open(edit table, flow(a, 5)) fails Refusal.at_limit(2, 110s)
+  Device.advance(110s)
+  expect open(edit table, flow(a, 5)) == 4004
+
+  offer = table.offer(flow(b, 1))
+  table.set_limit(b, :udp, 0)
+  table.confirm(take offer)
+  expect table.outer_port(flow(b, 1)) == 4005
+  expect open(edit table, flow(b, 2)) fails Refusal.at_limit(0, none)
+}
+
+test "a host's own limit is for one protocol, and outlasts its ports but not a restart" {
+  var table = Table.new(unlimited)
+  table.set_limit(a, :udp, 1)
+  table.clear_limit(a, :tcp)
+  table.abandon(table.offer(flow(a, 1)))
+  expect table.usage(a, :udp).limit == 1 and table.hosts(:udp).is_empty()
+  expect table.usage(a, :tcp).limit is none and table.usage(b, :udp).limit is none
+
+  table = Table.resume(table.config, Device.entries)
+  expect table.usage(a, :udp).limit is none
+}

@@ -25,6 +25,8 @@ type Step =
   | expire(Outcome, Outcome)  // Its removals have these outcomes in turn.
   | usage(Host, Protocol)
   | hosts(Protocol)
+  | set_limit(Host, Protocol, Limit)
+  | clear_limit(Host, Protocol)
   | restart
   | wait(u8)
   | set_clock_back(u8)
@@ -33,9 +35,12 @@ type Step =
 // Only a port that began to rest at a restart is nobody's.
 data Timed { entry: Entry, at: Duration, is_nobodys: Bool = false }
 
+data OwnLimit { host: Addr, protocol: Protocol, limit: u16? }
+
 type Model {
   quarantine: Duration,
   limits: Limits,
+  own_limits: List<OwnLimit> = [],  // The latest for a host is the one in force.
   clock: Duration = 0s,
   now: Duration = -1000h,  // The latest time that the table has read.
   latency: Duration = 0s,
@@ -76,6 +81,7 @@ fn belongs_to(entry: Entry, host: Addr, protocol: Protocol) -> Bool {
 }
 
 fn Model.usage_at(self, host: Addr, protocol: Protocol, time: Duration) -> Usage {
+  own = @own_limits.last_where(own => own.host == host and own.protocol == protocol)
   Usage {
     host,
     offered: @offers.count(entry => belongs_to(entry, host, protocol)),
@@ -86,7 +92,7 @@ fn Model.usage_at(self, host: Addr, protocol: Protocol, time: Duration) -> Usage
         and not rest.is_nobodys
         and time < rest.at + @quarantine
     }),
-    limit: @limits[Int(protocol)],
+    limit: own?.limit else @limits[Int(protocol)],
   }
 }
 
@@ -169,6 +175,7 @@ fn Model.hold(edit self, entry: Entry) {
 // A restart forgets all but what's on the device, even the latest time.
 fn Model.resume(edit self) {
   @now = @clock
+  @own_limits.clear()
   @free.clear()
   @offers.clear()
   @unremoved.clear()
@@ -251,6 +258,16 @@ fn take_step(edit table: Table, edit offers: List<Offer>, edit model: Model, ste
       // The sort is stable, and the addresses are in order already.
       listed = usages.filter(usage => count_of(usage) > 0).sorted_by(usage => -count_of(usage))
       expect table.hosts(protocol) == listed
+    }
+    :set_limit(host, protocol, limit) => {
+      address = flow_from(host, protocol).address
+      table.set_limit(address, protocol, limit)
+      model.own_limits.push(OwnLimit { host: address, protocol, limit })
+    }
+    :clear_limit(host, protocol) => {
+      address = flow_from(host, protocol).address
+      table.clear_limit(address, protocol)
+      model.own_limits.push(OwnLimit { host: address, protocol, limit: none })
     }
     :restart => {
       while offers.pop() is some(offer) { table.abandon(take offer) }
@@ -341,7 +358,15 @@ test "a table agrees with the model under pressure" (seed: u64) {
 test "a table with limits agrees with the model under pressure" (seed: u64, limits: Limits) {
   var rng = random.new(seed)
   quarantine = rng.below(20) * 1s
-  compare(List.filled_by(300, _ => busy_step(edit rng)), quarantine, limits)
+  compare(List.filled_by(300, _ => step_with_limits(edit rng)), quarantine, limits)
+}
+
+fn step_with_limits(edit rng: random.Rng) -> Step {
+  match rng.below(20) {
+    0 => :set_limit(rng.below(6), Protocol.all[rng.below(3)], u16(rng.below(4)))
+    1 => :clear_limit(rng.below(6), Protocol.all[rng.below(3)])
+    else => busy_step(edit rng)
+  }
 }
 
 fn busy_step(edit rng: random.Rng) -> Step {
