@@ -330,7 +330,7 @@ fn adopt(edit ports: Pool, entry: Entry) fails ResumeError {
   if ports.port_of(entry.flow.inner()) is not none { fail :shared_flow(entry) }
 
   ports.offer(entry.outer_port, entry.flow.inner())
-  ports.touch(entry.outer_port)
+  ports.confirm(entry.outer_port)
 }
 
 fn rules_for(config: Config, protocol: Protocol) -> Rules {
@@ -469,7 +469,7 @@ pub fn Table.confirm(edit self, take offer: Offer) fails InstallError
   // The time is read afterward, so that a slow install doesn't shorten a timeout or a quarantine.
   ports.advance(read_clock(edit @now))
   match answer {
-    :installed => ports.touch(outer_port)
+    :installed => ports.confirm(outer_port)
     :failed => {
       // A reply to the first packet may be on its way, so the port has to rest.
       ports.revoke(outer_port)

@@ -164,15 +164,24 @@ pub fn Pool.abandon(edit self, port: u16) {
   @hosts.abandon(@holders[slot].address)
 }
 
-// Records traffic, which turns an offer into a mapping or keeps a mapping alive.
-pub fn Pool.touch(edit self, port: u16) {
-  proved require holder_of(@state(port)) is not none
+// Turns an offer into a mapping, and starts its timeout.
+pub fn Pool.confirm(edit self, port: u16) {
+  proved require @state(port) is :offered(_)
   claim holder_of((old self).state(port)) is some(inner) and @state(port) == :mapped(inner, @now())
   claim only_changed(old self, self, port)
 
   slot = @slot(port)
-  if @queues.status(slot) is :offered { @hosts.move(@holders[slot].address, :offered, :mapped) }
   @queues.set(slot, :mapped)
+  @hosts.move(@holders[slot].address, :offered, :mapped)
+}
+
+// Records traffic, which keeps a mapping alive.
+pub fn Pool.touch(edit self, port: u16) {
+  proved require @state(port) is :mapped(_, _)
+  claim holder_of((old self).state(port)) is some(inner) and @state(port) == :mapped(inner, @now())
+  claim only_changed(old self, self, port)
+
+  @queues.set(@slot(port), :mapped)
 }
 
 // Takes a port from its holder. Until it's released, nobody can have it, and the holder can't have

@@ -17,7 +17,7 @@ test "a port goes all the way around" {
   expect pool.port_of(laptop) == 7 and pool.available() is none
 
   pool.advance(start + 1s)
-  pool.touch(7)
+  pool.confirm(7)
   expect pool.state(7) == :mapped(laptop, start + 1s)
 
   pool.revoke(7)
