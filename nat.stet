@@ -6,7 +6,8 @@ pub module
 must only panic explicitly
 
 import addr { Addr, Endpoint }
-import ./internal/pool { Pool, Rules, State, does_no_harm }
+import ./internal/charges { count_at, counts_are_exact, held_by, is_wait_below, resting_for }
+import ./internal/pool { Pool, Rules, State, an_offer_adds_one, does_no_harm }
 
 // Each protocol has the whole range of ports to itself. For ICMP, the port is the query's id.
 pub type Protocol = tcp | udp | icmp
@@ -144,11 +145,11 @@ pub data Sweep {
 // The ports that count against a host, for one protocol.
 pub data Usage {
   host: Addr,
-  offered: Int,
-  mapped: Int,
-  awaiting_removal: Int,
-  resting: Int,  // Its old ports that are still in quarantine.
-  limit: u16?,   // The limit that's in force.
+  offered: Size,
+  mapped: Size,
+  awaiting_removal: Size,
+  resting: Size,  // Its old ports that are still in quarantine.
+  limit: u16?,    // The limit that's in force.
 }
 
 pub fn Usage.count(self) -> Int uses nothing { @offered + @mapped + @awaiting_removal + @resting }
@@ -203,7 +204,16 @@ pub unique type Table {
   }
   // A quarantine is dated by a reading of the clock that's made after the entry's removal. The
   // methods that are left out can't remove one, as their `uses` lists show.
-  claim every pub method except [confirm, abandon, refresh, refresh_inbound] {
+  claim every pub method except [
+    confirm,
+    abandon,
+    refresh,
+    refresh_inbound,
+    set_limit,
+    clear_limit,
+    usage,
+    hosts,
+  ] {
     after Device.remove(entry) returned :removed {
       any Device.now() returned time {
         rests_from(@pool(entry.flow.protocol), entry.outer_port, max(old @now, time))
@@ -216,12 +226,20 @@ pub unique type Table {
   claim every pub method except [confirm, refresh, refresh_inbound] {
     @records_no_traffic(old self)
   }
+  // A port's host is settled when it's offered, so it goes on counting against that host to the end
+  // of its quarantine.
+  claim every pub method except [offer, abandon] {
+    every protocol: Protocol {
+      identical(@pool(protocol).last_hosts, (old self).pool(protocol).last_hosts)
+    }
+  }
+  claim every pub method except [set_limit, clear_limit] { identical(@own_limits, old @own_limits) }
 
 // Makes a table whose ports are all free. If another table has used the device, call `resume`.
 pub fn Table.new(config: Config = Config {}) -> Table fails ConfigError uses nothing {
   claim succeeds == config.is_valid()
   claim if fails ConfigError(fault) { config.has_fault(fault) }
-  claim if succeeds { result.config == config }
+  claim if succeeds { result.config == config and result.own_limits.is_empty() }
 
   // Its time never goes back, so any later start could hide the device's clock.
   claim if succeeds { result.now == MonotonicTime.distant_past() }
@@ -280,6 +298,17 @@ pub fn Table.resume(config: Config, entries: [Entry]) -> Table fails ConfigError
 
   claim if succeeds {
     every protocol: Protocol { result.pool(protocol).is_closed_since(result.now) }
+  }
+
+  // The ports that rest count against nobody, and no host has its own limit.
+  claim if succeeds {
+    result.own_limits.is_empty() and every protocol: Protocol {
+      every port: u16 {
+        if result.state(protocol, port) is :quarantined(_) {
+          result.pool(protocol).last_host(port) is none
+        }
+      }
+    }
   }
 
   var table = Table.new(config)
@@ -361,9 +390,31 @@ pub fn Table.offer(edit self, flow: Flow) -> Offer fails Refusal uses Device.now
     }
   }
 
-  // A new flow is judged by the device's clock, and never refused while a port is available.
+  // A new flow is judged by the device's clock.
   claim if is_new { Device.now called and @pool(flow.protocol).now() == @now }
-  claim if fails and is_new {
+
+  // It's refused for its host's limit exactly when the host's count has reached that, and then no
+  // port changes.
+  claim if is_new {
+    Device.now.calls[0].result is some(time)
+      and (fails :at_limit(_, _))
+        == (old self).is_at_limit(flow.address, flow.protocol, max(old @now, time))
+  }
+
+  claim if fails :at_limit(limit, wait) {
+    is_new
+      and Device.remove never called
+      and limit == (old self).limit(flow.address, flow.protocol)
+      and is_wait_below(before.charges(), flow.address, limit, @now, @config.quarantine, wait)
+  }
+
+  // No offer takes a host over its limit.
+  claim if succeeds and @limit(flow.address, flow.protocol) is some(limit) {
+    @count_at(flow.address, flow.protocol, @now) <= limit
+  }
+
+  // Otherwise it's never refused while a port is available.
+  claim if fails and is_new and not (fails :at_limit(_, _)) {
     every port: u16 { not @pool(flow.protocol).is_available(port) }
   }
 
@@ -379,7 +430,7 @@ pub fn Table.offer(edit self, flow: Flow) -> Offer fails Refusal uses Device.now
   claim if fails :already_mapped(_) | :already_offered | :awaiting_removal(_) { not is_new }
 
   // It evicts exactly when it has to, and then the one mapping that has been idle longest.
-  claim if is_new {
+  claim if is_new and not (fails :at_limit(_, _)) {
     any Device.now() returned time {
       Device.remove called == must_evict(before, max(old @now, time))
     }
@@ -402,6 +453,10 @@ pub fn Table.offer(edit self, flow: Flow) -> Offer fails Refusal uses Device.now
 
   claim every Device.remove(entry) returned _ { @outer_port(entry.flow) is none }
   claim @only_changed_for(old self, flow.protocol)
+  claim every port: u16 {
+    @pool(flow.protocol).last_host(port) == before.last_host(port)
+      or (succeeds and port == result.outer_port)
+  }
 
   edit ports = @pools[Int(flow.protocol)]
   if ports.port_of(flow.inner()) is some(held) {
@@ -413,9 +468,10 @@ pub fn Table.offer(edit self, flow: Flow) -> Offer fails Refusal uses Device.now
   }
 
   catch_up(edit ports, edit @now)
+  spec judged = @now
   if limit_for(@config, @own_limits, flow.address, flow.protocol) is some(limit)
-      and ports.hosts.count(flow.address) >= limit {
-    fail :at_limit(limit, ports.hosts.wait(flow.address, limit, @now))
+      and ports.count(flow.address) >= limit {
+    fail :at_limit(limit, ports.wait_below(flow.address, limit))
   }
 
   if ports.available() is none and ports.longest_idle() is some(idle) {
@@ -431,11 +487,17 @@ pub fn Table.offer(edit self, flow: Flow) -> Offer fails Refusal uses Device.now
   // An eviction gives the flow no port, so it's still new.
   prove if ports.port_of(flow.inner()) is some(held) { ports.state(held) == before.state(held) }
 
+  // This step only makes the proof quicker and steadier.
+  prove every Device.remove(entry) returned _ {
+    entry.flow.protocol == flow.protocol and ports.port_of(entry.flow.inner()) is none
+  }
+
   outer_port = ports.available() else {
     fail if ports.quarantine_left() is some(wait) { :quarantined(wait) } else { :full }
   }
 
   ports.offer(outer_port, flow.inner())
+  proof an_offer_adds_one(before, ports, outer_port, flow.address, judged)
   Offer { flow, outer_port }
 }
 
@@ -489,6 +551,11 @@ pub fn Table.abandon(edit self, take offer: Offer) uses nothing {
   require @has_offer(offer)
   claim @state(old offer.flow.protocol, old offer.outer_port) == :free
   claim @only_changed_at(old self, old offer.flow.protocol, old offer.outer_port)
+  claim every port: u16 {
+    port == old offer.outer_port
+      or @pool(old offer.flow.protocol).last_host(port)
+        == (old self).pool(old offer.flow.protocol).last_host(port)
+  }
 
   Offer { flow, outer_port } = take offer
   @pools[Int(flow.protocol)].abandon(outer_port)
@@ -545,6 +612,12 @@ fn read_clock(edit now: MonotonicTime) -> MonotonicTime {
 
 // Brings a pool's time, and its hosts' counts, up to the device's time.
 fn catch_up(edit ports: Pool, edit now: MonotonicTime) {
+  proved require ports.now() <= now
+  claim Device.now.calls.size == 1
+    and Device.now.calls[0].result is some(time)
+    and now == max(old now, time)
+  claim ports.now() == now and ports.hosts.is_current(now) and only_aged(old ports, ports)
+
   ports.advance(read_clock(edit now))
   ports.end_rests()
 }
@@ -656,6 +729,12 @@ fn remove_entry(
     other == outer_port or ports.state(other) == (old ports).state(other)
   }
 
+  // The entry's flow has no mapping afterward, and no port at all if the removal worked.
+  claim every Device.remove(entry) returned _ {
+    entry.flow.protocol == protocol
+      and ports.port_of(entry.flow.inner()) == if result { none } else { outer_port }
+  }
+
   :removing(inner) = ports.state(outer_port) else panic("the port has been revoked")
   answer = Device.remove(Entry { flow: flow_of(inner, protocol), outer_port })
   if answer is not :removed { return false }
@@ -681,11 +760,15 @@ pub fn Table.inner_flow(self, protocol: Protocol, outer_port: u16) -> Flow? uses
 // Gives a host its own limit, which overrides the config's until it's cleared. A limit that's below
 // the host's count only stops new flows. A resumed table doesn't have the old one's.
 pub fn Table.set_limit(edit self, host: Addr, protocol: Protocol, limit: u16) uses nothing {
+  claim @limit(host, protocol) == limit and @only_changed_limit(old self, host, protocol)
+
   @own_limits[(host, protocol)] = limit
 }
 
 // Puts a host back under the config's limit, if there is one.
 pub fn Table.clear_limit(edit self, host: Addr, protocol: Protocol) uses nothing {
+  claim not @own_limits.has((host, protocol)) and @only_changed_limit(old self, host, protocol)
+
   @own_limits.swap_remove((host, protocol))
 }
 
@@ -696,6 +779,8 @@ fn limit_for(config: Config, own_limits: OwnLimits, host: Addr, protocol: Protoc
 // Returns the ports that count against a host. This reads the clock, but doesn't count as traffic
 // or end anything.
 pub fn Table.usage(edit self, host: Addr, protocol: Protocol) -> Usage uses Device.now {
+  claim result.host == host and @is_usage(result, protocol) and @only_looked(old self)
+
   catch_up(edit @pools[Int(protocol)], edit @now)
   @usage_of(host, protocol)
 }
@@ -703,8 +788,27 @@ pub fn Table.usage(edit self, host: Addr, protocol: Protocol) -> Usage uses Devi
 // Returns the use of each host that has a port, with the highest count first. Ties go to IPv4, and
 // then to the lower address. Like `usage`, this only reads the clock.
 pub fn Table.hosts(edit self, protocol: Protocol) -> List<Usage> uses Device.now {
+  claim @only_looked(old self)
+  claim every usage in result { @is_usage(usage, protocol) and usage.count() > 0 }
+  claim every host: Addr {
+    if @count_at(host, protocol, @now) > 0 {
+      any usage in result { usage.host == host }
+    }
+  }
+
   catch_up(edit @pools[Int(protocol)], edit @now)
-  var usages = @pools[Int(protocol)].hosts.addresses().map(host => @usage_of(host, protocol))
+  addresses = @pools[Int(protocol)].hosts.addresses()
+  prove every host: Addr {
+    if @count_at(host, protocol, @now) > 0 { addresses.has(host) }
+  } by {
+    counts_are_exact(@pool(protocol).hosts, @pool(protocol).charges(), @now, host)
+  }
+
+  var usages = addresses.map(host => @usage_of(host, protocol))
+  prove every host in addresses {
+    any usage in usages { usage.host == host }
+  }
+
   usages.sort_with(is_listed_before)
   usages
 }
@@ -714,7 +818,12 @@ fn is_listed_before(a: Usage, b: Usage) -> Bool {
 }
 
 fn Table.usage_of(self, host: Addr, protocol: Protocol) -> Usage {
+  proved require @pool(protocol).hosts.is_current(@now) and @pool(protocol).now() == @now
+  claim result.host == host and @is_usage(result, protocol)
+  claim result.count() == @pool(protocol).hosts.count(host) == @count_at(host, protocol, @now)
+
   hosts = @pools[Int(protocol)].hosts
+  proof counts_are_exact(hosts, @pool(protocol).charges(), @now, host)
   Usage {
     host,
     offered: hosts.held(host, :offered),
@@ -754,6 +863,49 @@ spec fn Config.has_fault(self, fault: ConfigError) -> Bool {
     :timeout_not_positive(protocol) => @timeout(protocol) <= 0s
     :negative_quarantine => @quarantine < 0s
   }
+}
+
+// The limit that's in force for a host.
+spec fn Table.limit(self, host: Addr, protocol: Protocol) -> u16? {
+  if @own_limits.has((host, protocol)) { return @own_limits[(host, protocol)] }
+  [@config.tcp_limit, @config.udp_limit, @config.icmp_limit][Int(protocol)]
+}
+
+spec fn Table.count_at(self, host: Addr, protocol: Protocol, time: MonotonicTime) -> Int {
+  count_at(@pool(protocol).charges(), host, time, @config.quarantine)
+}
+
+spec fn Table.is_at_limit(self, host: Addr, protocol: Protocol, time: MonotonicTime) -> Bool {
+  @limit(host, protocol) is some(limit) and @count_at(host, protocol, time) >= limit
+}
+
+// Each number is what you'd get by looking at every port.
+spec fn Table.is_usage(self, usage: Usage, protocol: Protocol) -> Bool {
+  charges = @pool(protocol).charges()
+  usage.offered == held_by(charges, usage.host, :offered)
+    and usage.mapped == held_by(charges, usage.host, :mapped)
+    and usage.awaiting_removal == held_by(charges, usage.host, :removing)
+    and usage.resting == resting_for(charges, usage.host, @now, @config.quarantine)
+    and usage.limit == @limit(usage.host, protocol)
+}
+
+spec fn Table.only_changed_limit(self, before: Table, host: Addr, protocol: Protocol) -> Bool {
+  identical(@pools, before.pools) and every other: (Addr, Protocol) {
+    other == (host, protocol) or @own_limits.get(other) == before.own_limits.get(other)
+  }
+}
+
+// The clock has been read, and no port has changed.
+spec fn Table.only_looked(self, before: Table) -> Bool {
+  Device.now called
+    and every protocol: Protocol { only_aged(before.pool(protocol), @pool(protocol)) }
+}
+
+spec fn only_aged(before: Pool, after: Pool) -> Bool {
+  after.rules == before.rules
+    and identical(after.last_hosts, before.last_hosts)
+    and after.charges() == before.charges()
+    and every port: u16 { after.state(port) == before.state(port) }
 }
 
 // The first reason, if there is one, to refuse a list for the entry at this position.

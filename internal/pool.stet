@@ -4,7 +4,11 @@
 //
 // An offered port can also go back to free, or straight on to removing if its install goes wrong.
 // When a table resumes, its free ports go straight to quarantined.
-import addr { Endpoint }
+import addr { Addr, Endpoint }
+import ./charges {
+  Charge, count_at, counts_against, counts_are_exact, has_room, rises_by_one, is_counted,
+  is_wait_below, stays_counted,
+}
 import ./hosts { Hosts, Stage }
 import ./queues { Queues, Slot }
 
@@ -28,6 +32,8 @@ pub type Pool {
   slots: Map<Endpoint, Slot>,
   // Call `end_rests` before reading how many ports a host has.
   pub readonly hosts: Hosts,
+  // The host that each slot was last offered to, unless that offer was abandoned.
+  pub readonly last_hosts: ProofOnly<List<Addr?>>,
 }
   claim @queues.size == Int(@rules.last_port) - Int(@rules.first_port) + 1
   claim @holders.size == @queues.size
@@ -39,6 +45,13 @@ pub type Pool {
   claim every slot in 0..@queues.size {
     if @queues.status(slot) is :offered | :mapped | :removing { @slots.get(@holders[slot]) == slot }
   }
+  claim @last_hosts.size == @queues.size and @hosts.quarantine == @rules.quarantine
+  claim every slot in 0..@queues.size {
+    @queues.status(slot) is :quarantined
+      or @last_hosts[slot]
+        == if @queues.status(slot) is :free { none } else { @holders[slot].address }
+  }
+  claim is_counted(@hosts, charges_of(@queues, @last_hosts), @queues.now)
 
 // Returns the inner end that has the use of a port, by an offer or a mapping.
 pub fn holder_of(state: State) -> Endpoint? {
@@ -55,11 +68,14 @@ pub fn Pool.new(rules: Rules) -> Pool {
       == if rules.first_port <= port <= rules.last_port { State.free } else { State.out_of_range }
   }
 
+  claim every port: u16 { result.last_host(port) is none }
+
   size = Int(rules.last_port) - Int(rules.first_port) + 1
   nobody = Endpoint { address: :v4(0), port: 0 }
   holders = List.filled(size, nobody)
   hosts = Hosts.new(rules.quarantine)
-  Pool { rules, queues: Queues.new(size), holders, slots: Map(), hosts }
+  last_hosts: ProofOnly<List<Addr?>> = proof_only(List<Addr?>.filled(size, none))
+  Pool { rules, queues: Queues.new(size), holders, slots: Map(), hosts, last_hosts }
 }
 
 pub fn Pool.now(self) -> MonotonicTime { @queues.now }
@@ -132,36 +148,73 @@ pub fn Pool.revoked(self) -> List<u16> {
   @queues.members(:removing).map(slot => @port(slot))
 }
 
+// Returns how many ports count against a host.
+pub fn Pool.count(self, host: Addr) -> Int {
+  proved require @hosts.is_current(@now())
+  claim result == count_at(@charges(), host, @now(), @rules.quarantine)
+
+  proof counts_are_exact(@hosts, @charges(), @now(), host)
+  @hosts.count(host)
+}
+
+// Returns how long until a host that has reached this limit is below it, if its resting ports are
+// enough to bring it there.
+pub fn Pool.wait_below(self, host: Addr, limit: u16) -> Duration? {
+  proved require @hosts.is_current(@now()) and @rules.quarantine >= 0s
+  proved require count_at(@charges(), host, @now(), @rules.quarantine) >= limit
+  claim is_wait_below(@charges(), host, limit, @now(), @rules.quarantine, result)
+
+  proof counts_are_exact(@hosts, @charges(), @now(), host)
+  @hosts.wait(host, limit, @now())
+}
+
 pub fn Pool.advance(edit self, time: MonotonicTime) {
   claim @now() == max((old self).now(), time) and @rules == old @rules
   claim every port: u16 { @state(port) == (old self).state(port) }
+  claim @charges() == (old self).charges()
 
   @queues.advance(time)
+  prove charges_of(@queues, @last_hosts) == (old self).charges()
 }
 
 // Stops counting the ports whose quarantine has passed against their hosts. `advance` leaves this
 // out, so that recording traffic never pays for it.
-pub fn Pool.end_rests(edit self) { @hosts.end_rests(@now()) }
+pub fn Pool.end_rests(edit self) {
+  claim @hosts.is_current(@now())
+  claim identical(self, Pool { ..old self, hosts: @hosts })
+
+  @hosts.end_rests(@now())
+}
 
 pub fn Pool.offer(edit self, port: u16, inner: Endpoint) {
   proved require @is_available(port) and @port_of(inner) is none
   claim @state(port) == :offered(inner) and only_changed(old self, self, port)
+  claim @last_hosts == (old @last_hosts).with_item_at(@slot(port), inner.address)
 
   slot = @slot(port)
+  proof has_room(@hosts, @charges(), slot, @now())
   @queues.set(slot, :offered)
   @holders[slot] = inner
   @slots[inner] = slot
   @hosts.offer(inner.address)
+  @last_hosts = proof_only(@last_hosts.with_item_at(slot, inner.address))
+  spec charges = charges_of(@queues, @last_hosts)
+  proof stays_counted(old @hosts, @hosts, (old self).charges(), charges, slot, @queues.now)
 }
 
 pub fn Pool.abandon(edit self, port: u16) {
   proved require @state(port) is :offered(_)
   claim @state(port) == :free and only_changed(old self, self, port)
+  claim @last_hosts == (old @last_hosts).with_item_at(@slot(port), none)
 
   slot = @slot(port)
+  proof has_room(@hosts, @charges(), slot, @now())
   @queues.set(slot, :free)
   @slots.swap_remove(@holders[slot])
   @hosts.abandon(@holders[slot].address)
+  @last_hosts = proof_only(@last_hosts.with_item_at(slot, none))
+  spec charges = charges_of(@queues, @last_hosts)
+  proof stays_counted(old @hosts, @hosts, (old self).charges(), charges, slot, @queues.now)
 }
 
 // Turns an offer into a mapping, and starts its timeout.
@@ -171,8 +224,11 @@ pub fn Pool.confirm(edit self, port: u16) {
   claim only_changed(old self, self, port)
 
   slot = @slot(port)
+  proof has_room(@hosts, @charges(), slot, @now())
   @queues.set(slot, :mapped)
   @hosts.move(@holders[slot].address, :offered, :mapped)
+  spec charges = charges_of(@queues, @last_hosts)
+  proof stays_counted(old @hosts, @hosts, (old self).charges(), charges, slot, @queues.now)
 }
 
 // Records traffic, which keeps a mapping alive.
@@ -182,6 +238,7 @@ pub fn Pool.touch(edit self, port: u16) {
   claim only_changed(old self, self, port)
 
   @queues.set(@slot(port), :mapped)
+  prove charges_of(@queues, @last_hosts) == (old self).charges()
 }
 
 // Takes a port from its holder. Until it's released, nobody can have it, and the holder can't have
@@ -195,9 +252,12 @@ pub fn Pool.revoke(edit self, port: u16) {
   }
 
   slot = @slot(port)
+  proof has_room(@hosts, @charges(), slot, @now())
   stage = if @queues.status(slot) is :offered { Stage.offered } else { Stage.mapped }
   @hosts.move(@holders[slot].address, stage, :removing)
   @queues.set(slot, :removing)
+  spec charges = charges_of(@queues, @last_hosts)
+  proof stays_counted(old @hosts, @hosts, (old self).charges(), charges, slot, @queues.now)
 }
 
 // Revokes the port of every mapping that has reached its timeout, and returns how many there were.
@@ -227,6 +287,7 @@ pub fn Pool.postpone(edit self, port: u16) {
   claim @state(port) == (old self).state(port) and only_changed(old self, self, port)
 
   if @state(port) is :removing(_) { @queues.set(@slot(port), :removing) }
+  prove charges_of(@queues, @last_hosts) == (old self).charges()
 }
 
 // Starts the quarantine of a revoked port, once the device is known to have no entry for it.
@@ -235,9 +296,12 @@ pub fn Pool.release(edit self, port: u16) {
   claim @state(port) == :quarantined(@now()) and only_changed(old self, self, port)
 
   slot = @slot(port)
+  proof has_room(@hosts, @charges(), slot, @now())
   @queues.set(slot, :quarantined)
   @slots.swap_remove(@holders[slot])
-  @hosts.release(@holders[slot].address, @now())
+  @hosts.release(@holders[slot].address, @queues.now)
+  spec charges = charges_of(@queues, @last_hosts)
+  proof stays_counted(old @hosts, @hosts, (old self).charges(), charges, slot, @queues.now)
 }
 
 // Starts the quarantine of every free port, lowest first. They count against nobody.
@@ -260,6 +324,8 @@ pub fn Pool.quarantine_free_ports(edit self) {
 
     if @queues.status(slot) is :free { @queues.set(slot, :quarantined) }
   }
+
+  prove charges_of(@queues, @last_hosts) == (old self).charges()
 }
 
 fn Pool.slot(self, port: u16) -> Slot {
@@ -272,6 +338,67 @@ fn Pool.port(self, slot: Slot) -> u16 {
   require slot < @queues.size
 
   u16(@rules.first_port + slot)
+}
+
+// The host that a port was last offered to, unless that offer was abandoned.
+pub spec fn Pool.last_host(self, port: u16) -> Addr? {
+  try @last_hosts.get(Int(port) - Int(@rules.first_port))
+}
+
+pub spec fn Pool.charges(self) -> List<Charge> { charges_of(@queues, @last_hosts) }
+
+spec fn charges_of(queues: Queues, last_hosts: [Addr?]) -> List<Charge> {
+  opaque
+
+  claim result.size == queues.size
+  claim every slot in 0..queues.size { result[slot] == charge_of(queues, last_hosts, slot) }
+
+  range_list(0, queues.size).map(slot => charge_of(queues, last_hosts, slot))
+}
+
+spec fn charge_of(queues: Queues, last_hosts: [Addr?], slot: Int) -> Charge {
+  if not (0 <= slot < queues.size and slot < last_hosts.size) { return :nobody }
+  host = last_hosts[slot] else return :nobody
+  match queues.status(slot) {
+    :free => :nobody
+    :offered => :held(host, :offered)
+    :mapped => :held(host, :mapped)
+    :removing => :held(host, :removing)
+    :quarantined => :resting(host, queues.since(slot))
+  }
+}
+
+// An offer adds at most one to a host's count, whichever mappings have ended on the way.
+pub proof fn an_offer_adds_one(
+  before: Pool,
+  after: Pool,
+  port: u16,
+  host: Addr,
+  time: MonotonicTime,
+) {
+  require after.rules == before.rules and time <= after.now()
+  require every other: u16 {
+    other == port
+      or (after.last_host(other) == before.last_host(other)
+        and (after.state(other) == before.state(other) or before.state(other) is :mapped(_, _)))
+  }
+
+  spec quarantine = before.rules.quarantine
+  claim count_at(after.charges(), host, after.now(), quarantine)
+    <= count_at(before.charges(), host, time, quarantine) + 1
+
+  spec slot = Int(port) - Int(before.rules.first_port)
+  prove every other in 0..before.queues.size {
+    if other != slot and counts_against(after.charges()[other], host, after.now(), quarantine) {
+      counts_against(before.charges()[other], host, time, quarantine)
+    }
+  } by {
+    prove after.last_host(before.port(other)) == before.last_host(before.port(other))
+    prove after.state(before.port(other)) == before.state(before.port(other))
+      or before.state(before.port(other)) is :mapped(_, _)
+  }
+
+  rises_by_one(before.charges(), after.charges(), slot, host, time, after.now(), quarantine)
 }
 
 pub spec fn Pool.is_available(self, port: u16) -> Bool { @is_available_at(port, @now()) }
