@@ -174,7 +174,6 @@ pub fn Pool.advance(edit self, time: MonotonicTime) {
   claim @charges() == (old self).charges()
 
   @queues.advance(time)
-  prove charges_of(@queues, @last_hosts) == (old self).charges()
 }
 
 // Stops counting the ports whose quarantine has passed against their hosts. `advance` leaves this
@@ -238,7 +237,6 @@ pub fn Pool.touch(edit self, port: u16) {
   claim only_changed(old self, self, port)
 
   @queues.set(@slot(port), :mapped)
-  prove charges_of(@queues, @last_hosts) == (old self).charges()
 }
 
 // Takes a port from its holder. Until it's released, nobody can have it, and the holder can't have
@@ -394,8 +392,6 @@ pub proof fn an_offer_adds_one(
     }
   } by {
     prove after.last_host(before.port(other)) == before.last_host(before.port(other))
-    prove after.state(before.port(other)) == before.state(before.port(other))
-      or before.state(before.port(other)) is :mapped(_, _)
   }
 
   rises_by_one(before.charges(), after.charges(), slot, host, time, after.now(), quarantine)
