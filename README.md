@@ -51,7 +51,7 @@ demo/main.stet goes on to fill a range and evict a mapping. Build it with `stet 
 
 | Call | What it does |
 |-|-|
-| `Table.new(config)` | Makes a table whose ports are all free, for a device that no table has used. The defaults are ports 1024 to 65535, a quarantine of 2 minutes, and timeouts of 124 minutes for TCP, 5 for UDP and 1 for ICMP. |
+| `Table.new(config)` | Makes a table whose ports are all free, for a device that no table has used. The defaults are ports 1024 to 65535, a quarantine of 2 minutes, timeouts of 124 minutes for TCP, 5 for UDP and 1 for ICMP, and no limit for each host. |
 | `Table.resume(config, entries)` | Makes a table that takes over the device's entries after a restart, or fails with a `ConfigError` or a `ResumeError`. |
 | `offer(flow)` | Holds a port for a new flow, or fails with a `Refusal`. Code that neither confirms nor abandons the `Offer` doesn't compile. |
 | `confirm(offer)` | Installs the entry and starts its timeout, or fails with an `InstallError`. |
@@ -59,6 +59,8 @@ demo/main.stet goes on to fill a range and evict a mapping. Build it with `stet 
 | `refresh(flow)`, `refresh_inbound(protocol, port)` | Record traffic, and return the mapping's other end. If the device forwards packets by itself, you still have to report them. |
 | `outer_port(flow)`, `inner_flow(protocol, port)` | Look a mapping up, without counting as traffic. |
 | `expire()` | Ends the mappings that have reached their timeouts, and retries removals that didn't work. |
+| `set_limit(host, protocol, limit)`, `clear_limit(host, protocol)` | Give one host its own limit, or put it back under the config's. |
+| `usage(host, protocol)`, `hosts(protocol)` | Say which ports count against one host, or against each host that has any. |
 
 When no port is available, `offer` evicts the protocol's longest idle mapping, if that has reached its timeout. **The evicted port rests like any other,** so that request is still refused, with `:quarantined(wait)`, unless the quarantine is 0. Calling `expire` regularly lets ports rest before they're needed.
 
@@ -68,7 +70,39 @@ Your device may answer `failed` to an install only if the entry certainly isn't 
 
 The table can't handle packets while it waits for the device, so give a sweep a time limit, as in `tasks.limit_waits(1s, () => table.expire())`. What it has no time for is left for later sweeps. Leftover entries take turns to go first, so a removal that hangs delays the others but can't block them.
 
-Each call takes constant time on average, apart from `new`, `resume` and `expire`, whose work grows with the range and with the entries to take over or remove. With all 196,605 ports mapped, a table takes about 17 MB, a refresh about 0.2 µs and `resume` about 15 ms.
+Each call takes constant time on average, apart from `new`, `resume` and `expire`, whose work grows with the range and with the entries to take over or remove, and `hosts`, which sorts its list. With all 196,605 ports mapped, a table takes about 17 MB, a refresh about 0.3 µs and `resume` about 60 ms. If every port has a different host it takes about 48 MB, or 57 MB while they all rest. A host is forgotten once it has no ports and no limit of its own, and its room is used again.
+
+## Limiting each host
+Without a limit, one host can take the whole range, and so can one flow whose installs keep failing. A limit is from 0, which allows no new flows, to 65,535.
+```stet
+import acme/nat { Refusal }
+
+fn main() {
+  var table = Table.new(Config { tcp_limit: 1000, udp_limit: 500 })
+  table.set_limit(:v4(0x0a00_0003), :tcp, 8000)  // This server needs more.
+
+  with Device = (Tunnel { name: "tun0" }) {
+    flow = Flow { address: :v4(0x0a00_0002), port: 5353, protocol: :udp }
+    forward(edit table, flow) catch Refusal.at_limit(limit, wait) {
+      Log.line("{flow.address} has reached its limit of {limit}")
+      if wait is some(length) { Log.line("it will be below that in {length}") }
+    }
+
+    for usage in table.hosts(:udp).first_items(10) {
+      Console.print("{usage.host} has {usage.count()} ports, of which {usage.resting} are resting")
+    }
+  }
+}
+```
+A host is an inner address, and each protocol is counted separately. **A machine with several addresses gets a limit for each,** and so does one that forges them, so only pass on packets whose source you've checked.
+
+A port counts against a host while it's on offer to one of the host's flows, mapped, waiting for its entry's removal, or resting afterward. It stops at once if the offer is abandoned, and otherwise when its quarantine has passed. So set a limit with room for the flows that have ended in the last quarantine.
+
+A new flow whose host's count is at or over its limit is refused with `:at_limit(limit, wait)`. That request evicts nothing, not even the host's own idle mappings, so keep calling `expire`. The wait is how long until enough of the host's ports have rested to bring it below its limit, and is none if all of them wouldn't be enough. A host that's below its limit may still find the range full, or evict any host's mapping.
+
+A limit that's below a host's count only stops new flows. Its mappings carry on, and its open offers can still be confirmed.
+
+A `Usage` has the `host`, how many of its ports are `offered`, `mapped`, `awaiting_removal` and `resting`, their `count()`, and the `limit` in force, if any. `hosts` puts the highest count first, and ties go to IPv4 and then to the lower address. Both calls read the clock, so they need `edit table`, but neither counts as traffic or ends anything.
 
 ## Restarting
 When your daemon restarts, read the device's entries and resume with them, even if there are none.
@@ -89,14 +123,15 @@ Each entry becomes a mapping on the same port, so its connection carries on. Its
 
 **New flows wait one quarantine after a restart.** The old table may just have freed any other port, so they all begin a full quarantine, and then come out lowest first.
 
+Resumed mappings count against their hosts, even if that's over a limit, and the ports that begin to rest count against nobody. **Hosts' own limits aren't carried over,** so set them again.
+
 The list is refused whole if an entry's port is outside the range (`:out_of_range`), or if it shares its port and protocol (`:shared_port`) or its flow (`:shared_flow`) with an earlier entry. The error gives the first such entry, and the first of those reasons that applies. To go on, remove that entry from the device, and read the list again.
 
 The table takes your word for the list, so read it only once none of the old daemon's installs or removals can still take effect.
 
-## Limits
-- There's no limit for each host yet. One host can take the whole range, and so can one flow whose installs keep being answered `failed`, since each try puts another port in quarantine.
+## Known weaknesses
 - The order of ports is predictable, which helps an outsider to forge replies.
-- After a clock reading that's far ahead, the table waits for the clock to catch up. If one reading is a day ahead, nothing more expires or leaves quarantine for a day, and the wait in `quarantined` is too short.
+- After a clock reading that's far ahead, the table waits for the clock to catch up. If one reading is a day ahead, nothing more expires or leaves quarantine for a day, and the waits in `quarantined` and `at_limit` are too short.
 
 ## Testing your daemon
 A test that says `with nat` gets a scripted device, whose clock moves only when you say.
@@ -118,12 +153,12 @@ test "a failed install leaves nothing on the device" with nat {
 A call can also be scripted as `:loses_request` or `:loses_reply`. `script_removals` does the same for removals, and `latency` makes each install or removal move the clock.
 
 ## What's proved
-Times are by the device's clock, and the table's time is the latest that it has read. A flow is new if it has no offer, no mapping and no entry that's waiting for removal. Each new flow, sweep and refresh of a mapping reads the clock again. The rules are the same for a table that was resumed, except for how it starts.
+Times are by the device's clock, and the table's time is the latest that it has read. A flow is new if it has no offer, no mapping and no entry that's waiting for removal. Each new flow, sweep, refresh of a mapping, `usage` and `hosts` reads the clock again. The rules are the same for a table that was resumed, except for how it starts.
 - Two live mappings never share an outer port and protocol, and the two lookups always agree.
 - No call ends a mapping that has had traffic inside its timeout. A refresh restarts that timeout, and nothing else does.
 - `expire` ends just the mappings that had reached their timeouts before it waited for any removal. It asks the device to remove each of their entries, and each that's left over from earlier. `unremoved` is 0 exactly when none is still left over.
-- `offer` evicts exactly when the flow is new, no port is available and a mapping of its protocol has reached its timeout. It evicts one, and none of that protocol has been idle longer.
-- A new flow is refused only if no port is available. It's told `eviction_failed` exactly when the removal didn't work, and `full` only if no mapping can be evicted and no port is resting. The wait in `quarantined` is the time until the next port leaves quarantine.
+- `offer` evicts exactly when the flow is new, its host isn't at its limit, no port is available and a mapping of its protocol has reached its timeout. It evicts one, and none of that protocol has been idle longer.
+- A new flow whose host isn't at its limit is refused only if no port is available. It's told `eviction_failed` exactly when the removal didn't work, and `full` only if no mapping can be evicted and no port is resting. The wait in `quarantined` is the time until the next port leaves quarantine.
 - A config is refused only for a fault that it has. After `new`, every port is free. An offered port is in the range, and is a free one if there is any, or else the one that has rested longest.
 - A resumed table has exactly the mappings that it was given, and their timeouts start at the device's time. Every other port begins its quarantine then, so no port is offered until a full one has passed.
 - `resume` refuses just the configs that `new` does, whatever the list. Otherwise it refuses just the lists that have a bad entry, and gives the first of those and its first reason.
@@ -133,16 +168,23 @@ Times are by the device's clock, and the table's time is the latest that it has 
 - A confirmed offer becomes a mapping exactly when the device says that it installed that entry, and is told `failed` exactly when the device says so.
 - A port that may still have an entry stays out of use until the device says that it removed that entry. Until then the entry's flow, if it has no mapping, is told `awaiting_removal` with that port. Such a request changes nothing, and installs and removes nothing.
 - If a table starts with the device's true entries, it never installs a second one for a flow, or for a port and protocol, whichever calls fail or get no answer.
+- A new flow is told `at_limit` exactly when its host's count has reached the limit in force, whichever calls fail or get no answer. That request changes no port, and installs and removes nothing. It gives that limit, and the exact wait until the host is below it, or none if its resting ports aren't enough.
+- No offer takes a host over its limit.
+- A port goes on counting against the host that it was offered to until it's abandoned or its quarantine has passed. The ports that begin to rest at a restart count against nobody.
+- Setting or clearing a host's own limit changes no port and no other limit. No other call changes one, and a new or resumed table has none.
+- `usage` gives a host's true counts and the limit in force. `hosts` gives the same for just the hosts whose count is above 0. Neither changes any port.
 
 **Where the proofs stop.** They're about one table, and about calls that return or fail, and not one that's cut off, as by a panic in your device. They take the device's word for the time and for its entries, and yours for the list that you resume with. They know only the traffic that you report. A call that's made after your time limit counts as asking the device, though the device never gets it. They see a port's state through the same small function as the code does, `Pool.state`, which is only tested.
 
 **Only tested:**
 - The order among free ports, and which goes first when two ports have rested, or two mappings have been idle, equally long. That includes a resumed table's ports and mappings.
+- The order of `hosts`, and that it lists no host twice.
+- That memory doesn't grow with the hosts that have come and gone.
 - That `expire` tries each entry just once, and the exact counts in a `Sweep`.
 - That sweeps with a time limit get to every entry in the end.
 - The defaults and the scripted device.
 - That code which drops, reuses, forges or edits an `Offer`, or copies a `Table`, doesn't compile.
 
-The tests compare the table with a slow model, on a device that's slow, fails, loses calls and has a clock that goes back, and with restarts. Another test watches the device from outside, across several restarts. A script takes every port of every protocol through the built package, and resumes with them all. The speed and memory above are only measured.
+The tests compare the table with a slow model, on a device that's slow, fails, loses calls and has a clock that goes back, and with restarts and changing limits. Another test watches the device from outside, across several restarts. A script takes every port of every protocol through the built package, and resumes with them all. A second takes millions of hosts through it, under a memory limit. The speed and memory above are only measured.
 
 **Checked at run time.** Confirming or abandoning another table's offer panics, unless this table is holding the same port for the same flow. `has_offer` lets you ask first.
