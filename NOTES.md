@@ -25,18 +25,24 @@ None.
 12. A limit never ends a mapping or an offer, or shortens a quarantine.
 13. A host that has no limit, or is below it, is served as if there were no limits.
 14. Memory never grows with the hosts that have come and gone.
+15. A close ends that flow's mapping, and no other.
+16. Nothing but a close ends a mapping before its timeout.
 
 ## Other rules
 - Each protocol has the whole range to itself, so a request never evicts another protocol's mapping.
 - A mapping is idle once exactly its timeout has passed, and a port is available once exactly its
   quarantine has.
-- A mapping that's past its timeout lives until it's expired or evicted, and traffic before then
-  saves it.
+- A mapping that's past its timeout lives until it's expired, evicted or closed, and traffic before
+  then saves it.
 - Of mappings that have been idle equally long, the one whose traffic was recorded first is evicted.
 - A request may evict while other ports rest, so each retry of a refused flow can end another idle
   mapping. A sweep would have ended it anyway.
 - A request whose eviction fails is refused, even if a port left quarantine while it waited.
 - A flow has at most one offer or mapping, and is refused a second. An offer never times out.
+- A flow that only has an offer, or an entry that's waiting for removal, has no mapping to close.
+  Its offer stays open, and its entry is left for `expire`.
+- A sweep never counts a closed mapping as `expired`, even if it's the one to get the entry removed.
+  Until the entry is gone, it counts as `unremoved`.
 - After a failed install the port goes into quarantine, since a packet has already gone out from it.
 - If an install gets no answer, or a removal doesn't succeed, the old port's quarantine starts when
   `expire` gets its entry removed.
@@ -48,7 +54,7 @@ None.
   `expire`, of `usage`, of `hosts` and of a new flow's `offer`, when it records traffic, after any
   install, and after a removal that worked.
 - An entry that the old table was still trying to remove becomes a mapping like any other when a
-  table resumes with it.
+  table resumes with it, even if its flow had been closed.
 - Addresses are compared as they're given, so 10.0.0.2 and ::ffff:10.0.0.2 are different hosts. Each
   has its own count and limit, and the second is listed as IPv6.
 - A host's own limit may be above or below the config's, and is kept even while the host has no
