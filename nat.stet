@@ -1,5 +1,5 @@
 // The NAT table for one tunnel endpoint. It gives inner flows their outer ports, and takes the
-// ports back when the flows go quiet.
+// ports back when the flows go quiet or are closed.
 
 pub module
 
@@ -620,6 +620,17 @@ fn catch_up(edit ports: Pool, edit now: MonotonicTime) {
 
   ports.advance(read_clock(edit now))
   ports.end_rests()
+}
+
+// Ends a flow's mapping, however recent its traffic, and removes its entry. Returns the outer port
+// that it had, or none if it has no mapping. The port rests like any other, and if the removal
+// doesn't work, the mapping still ends and `expire` tries again.
+pub fn Table.close(edit self, flow: Flow) -> u16? uses Device.now, Device.remove {
+  outer_port = try @outer_port(flow)
+  edit ports = @pools[Int(flow.protocol)]
+  ports.revoke(outer_port)
+  _ = remove_entry(edit ports, edit @now, flow.protocol, outer_port)
+  outer_port
 }
 
 // Ends every mapping that has been idle for its whole timeout, and removes its entry. It also tries
