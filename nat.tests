@@ -433,6 +433,27 @@ test "lost calls and replies never let a host have more entries than its limit, 
   expect table.hosts(:udp).is_empty()
 }
 
+test "lost calls and replies neither keep a closed mapping alive nor leak its port" {
+  var table = table_of(2, quarantine: 0s)
+
+  // As above, `Device` forbids an install that lands after its own removal.
+  simulate(except: [:late_request], () => {
+    for round in 1..=6 {
+      flow = flow_from(round % 2)
+      _ = table.open(flow) catch _ { 0 }
+      expect Set.of(Device.entries.map(entry => entry.outer_port)).size == Device.entries.size
+      expect Set.of(Device.entries.map(entry => entry.flow)).size == Device.entries.size
+
+      mapped = table.outer_port(flow)
+      expect table.close(flow) == mapped and table.refresh(flow) is none
+      if round % 3 == 0 { expect table.expire().expired == 0 }
+    }
+  })
+
+  expect table.expire() == Sweep { expired: 0, unremoved: 0 } and Device.entries.is_empty()
+  expect table.open(flow_from(7)) != table.open(flow_from(8))
+}
+
 test "the scripted device follows its script in order, and then works" {
   entries = List.filled_by(4, at => Entry { flow: flow_from(at), outer_port: u16(4000 + at) })
   Device.script_installs([:refuses, :loses_request])

@@ -22,7 +22,8 @@ type Step =
   | abandon(u8)
   | refresh(Host, Protocol)
   | refresh_inbound(Host, Protocol)
-  | expire(Outcome, Outcome)  // Its removals have these outcomes in turn.
+  | close(Host, Protocol, Outcome)  // The outcome is that of any removal.
+  | expire(Outcome, Outcome)        // Its removals have these outcomes in turn.
   | usage(Host, Protocol)
   | hosts(Protocol)
   | set_limit(Host, Protocol, Limit)
@@ -243,6 +244,16 @@ fn take_step(edit table: Table, edit offers: List<Offer>, edit model: Model, ste
       expect table.refresh_inbound(protocol, port) == found.first()?.flow
       for entry in found { model.record_traffic(entry) }
     }
+    :close(host, protocol, outcome) => {
+      flow = flow_from(host, protocol)
+      expected = model.outer_port(flow)
+      if expected is some(outer_port) {
+        Device.script_removals([outcome])
+        model.remove(Entry { flow, outer_port }, outcome)
+      }
+
+      expect table.close(flow) == expected
+    }
     :expire(first, second) => expire(edit table, edit model, [first, second])
     :usage(host, protocol) => {
       address = flow_from(host, protocol).address
@@ -359,6 +370,20 @@ test "a table with limits agrees with the model under pressure" (seed: u64, limi
   var rng = random.new(seed)
   quarantine = rng.below(20) * 1s
   compare(List.filled_by(300, _ => step_with_limits(edit rng)), quarantine, limits)
+}
+
+test "a table whose flows are closed agrees with the model under pressure" (
+  seed: u64,
+  limits: Limits,
+) {
+  var rng = random.new(seed)
+  quarantine = rng.below(8) * 1s
+  compare(List.filled_by(300, _ => step_with_closes(edit rng)), quarantine, each(no_limits, limits))
+}
+
+fn step_with_closes(edit rng: random.Rng) -> Step {
+  if rng.below(4) > 0 { return step_with_limits(edit rng) }
+  :close(rng.below(6), Protocol.all[rng.below(3)], Outcome.all[rng.below(4)])
 }
 
 fn step_with_limits(edit rng: random.Rng) -> Step {

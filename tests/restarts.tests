@@ -132,8 +132,12 @@ test "a bad config is refused before the list is looked at" {
 type Host = Int where 0 <= it < 4
 type Seconds = Int where 0 <= it <= 8
 
-// A packet's outcome is that of its install, if it has one. A sweep's joins the script of removals.
-type Event = packet(Host, Protocol, Outcome) | sweep(Outcome) | wait(Seconds)
+// A packet's outcome is that of its install, if it has one. The others join the script of removals.
+type Event =
+  | packet(Host, Protocol, Outcome)
+  | hang_up(u8, Outcome)  // The number picks one of the device's entries.
+  | sweep(Outcome)
+  | wait(Seconds)
 
 // When each port last sent a packet or had an entry, as seen from outside the daemon.
 type LastUses = Map<(Protocol, u16), MonotonicTime>
@@ -162,6 +166,13 @@ fn handle(edit table: Table, edit last_uses: LastUses, event: Event) {
   match event {
     :packet(host, protocol, outcome) => {
       forward(edit table, edit last_uses, flow_from(host, protocol), outcome)
+    }
+    :hang_up(pick, outcome) => if not Device.entries.is_empty() {
+      flow = Device.entries[Int(pick) % Device.entries.size].flow
+      others = Device.entries.filter(entry => entry.flow != flow)
+      Device.script_removals([outcome])
+      _ = table.close(flow)
+      expect table.outer_port(flow) is none and others.all(entry => Device.entries.has(entry))
     }
     :sweep(outcome) => {
       Device.script_removals([outcome])
