@@ -1,5 +1,5 @@
 // Takes every port of every protocol through a mapping, traffic, eviction, reuse and expiry, then
-// resumes with them all, and prints how long each stage took.
+// resumes with them all and closes them, and prints how long each stage took.
 import nat { Config, Device, Entry, Flow, Protocol, Refusal, Table }
 
 const port_count = 65_535
@@ -90,9 +90,26 @@ fn resume_every_port(config: Config) {
   })
 
   start = Clock.monotonic()
-  table = Table.resume(config, entries)
+  var table = Table.resume(config, entries)
   took = Clock.monotonic() - start
   Console.print("resume: {took} in all")
   if took >= 1s { fail Wrong { stage: "resume" } }
   stage("look up", n => table.outer_port(entries[n].flow) == entries[n].outer_port)
+  close_every_port(edit table, entries)
+}
+
+// A close that searched the range would take many seconds here.
+fn close_every_port(edit table: Table, entries: [Entry]) {
+  var device = CountingDevice { time: Clock.monotonic(), entries: entries.size }
+  start = Clock.monotonic()
+  with Device = edit device {
+    stage("close", n => {
+      entry = entries[scattered(n)]
+      table.close(entry.flow) == entry.outer_port
+    })
+
+    stage("close again", n => table.close(entries[n].flow) is none)
+  }
+
+  if Clock.monotonic() - start >= 2s or device.entries != 0 { fail Wrong { stage: "close" } }
 }
