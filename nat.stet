@@ -7,7 +7,9 @@ must only panic explicitly
 
 import addr { Addr, Endpoint }
 import ./internal/charges { count_at, counts_are_exact, held_by, is_wait_below, resting_for }
-import ./internal/pool { Pool, Rules, State, an_offer_adds_one, does_no_harm }
+import ./internal/pool {
+  Pool, Rules, State, an_offer_adds_one, does_no_harm, keeps_active_mappings,
+}
 
 // Each protocol has the whole range of ports to itself. For ICMP, the port is the query's id.
 pub type Protocol = tcp | udp | icmp
@@ -184,6 +186,12 @@ pub unique type Table {
   claim every pub method {
     @config == old @config
       and every protocol: Protocol { does_no_harm((old self).pool(protocol), @pool(protocol)) }
+  }
+  // Nothing but a close ends a mapping before its timeout.
+  claim every pub method except [close] {
+    every protocol: Protocol {
+      keeps_active_mappings((old self).pool(protocol), @pool(protocol))
+    }
   }
   claim every pub method {
     every protocol: Protocol {
@@ -626,6 +634,28 @@ fn catch_up(edit ports: Pool, edit now: MonotonicTime) {
 // that it had, or none if it has no mapping. The port rests like any other, and if the removal
 // doesn't work, the mapping still ends and `expire` tries again.
 pub fn Table.close(edit self, flow: Flow) -> u16? uses Device.now, Device.remove {
+  claim result == (old self).outer_port(flow) and @outer_port(flow) is none
+
+  // The device is asked once, and a flow whose entry it removed is new again.
+  claim if result is some(port) {
+    Device.remove.calls.size == 1
+      and Device.remove(Entry { flow, outer_port: port }) called
+      and @only_changed_at(old self, flow.protocol, port)
+      and if Device.remove returned :removed {
+        @state(flow.protocol, port) == :quarantined(@now)
+          and @pool(flow.protocol).port_of(flow.inner()) is none
+      } else {
+        @state(flow.protocol, port) == :removing(flow.inner())
+      }
+  } else {
+    identical(self, old self) and Device.now never called and Device.remove never called
+  }
+
+  // It cuts nobody else's connection.
+  claim every other: Flow {
+    other == flow or @outer_port(other) == (old self).outer_port(other)
+  }
+
   outer_port = try @outer_port(flow)
   edit ports = @pools[Int(flow.protocol)]
   ports.revoke(outer_port)

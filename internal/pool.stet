@@ -464,19 +464,19 @@ spec fn only_revoked_if_idle(before: Pool, after: Pool, port: u16) -> Bool {
 }
 
 // What has to be true across any call of a table, whatever the call is for. Table's other claims
-// say which calls may end an offer or record traffic, and tie a quarantine's date to the device.
+// say which calls may end an offer, end a mapping early or record traffic, and tie a quarantine's
+// date to the device.
 pub spec fn does_no_harm(before: Pool, after: Pool) -> Bool {
   after.now() >= before.now() and every port: u16 {
     next = after.state(port)
     match before.state(port) {
-      // A mapping with traffic inside its timeout is kept. One that ends doesn't skip quarantine.
+      // A mapping that ends doesn't skip quarantine.
       :mapped(inner, last_traffic) => if next is :mapped(holder, traffic) {
         holder == inner and traffic >= last_traffic
       } else {
-        after.now() - last_traffic >= before.rules.timeout
-          and (next == :removing(inner)
-            or began_to_rest(next, before.now())
-            or (next is :offered(_) and before.rules.quarantine == 0s))
+        next == :removing(inner)
+          or began_to_rest(next, before.now())
+          or (next is :offered(_) and before.rules.quarantine == 0s)
       }
       :removing(inner) => next == :removing(inner) or began_to_rest(next, before.now())
       // A port leaves quarantine only when the full time has passed.
@@ -486,6 +486,15 @@ pub spec fn does_no_harm(before: Pool, after: Pool) -> Bool {
       :offered(inner) => holder_of(next) is none or holder_of(next) == inner
       :free => next is :free | :offered(_)
       :out_of_range => next is :out_of_range
+    }
+  }
+}
+
+// A mapping with traffic inside its timeout is kept.
+pub spec fn keeps_active_mappings(before: Pool, after: Pool) -> Bool {
+  every port: u16 {
+    if before.state(port) is :mapped(_, last_traffic) {
+      after.state(port) is :mapped(_, _) or after.now() - last_traffic >= before.rules.timeout
     }
   }
 }
