@@ -1,5 +1,5 @@
 # nat
-The NAT table for one tunnel endpoint, as a Stet package. It gives each inner flow an outer port, expires mappings that go quiet, and rests freed ports in quarantine before it reuses them.
+The NAT table for one tunnel endpoint, as a Stet package. It gives each inner flow an outer port, ends mappings that go quiet or that you close, and rests freed ports in quarantine before it reuses them.
 
 Add it to a program with `stet add DIR acme/nat`, where DIR is this folder. It needs no grants.
 
@@ -58,6 +58,7 @@ demo/main.stet goes on to fill a range and evict a mapping. Build it with `stet 
 | `abandon(offer)` | Frees the port at once. |
 | `refresh(flow)`, `refresh_inbound(protocol, port)` | Record traffic, and return the mapping's other end. If the device forwards packets by itself, you still have to report them. |
 | `outer_port(flow)`, `inner_flow(protocol, port)` | Look a mapping up, without counting as traffic. |
+| `close(flow)` | Ends the flow's mapping and removes its entry. Returns the outer port that it had, or none if it has no mapping. |
 | `expire()` | Ends the mappings that have reached their timeouts, and retries removals that didn't work. |
 | `set_limit(host, protocol, limit)`, `clear_limit(host, protocol)` | Give one host its own limit, or put it back under the config's. |
 | `usage(host, protocol)`, `hosts(protocol)` | Say which ports count against one host, or against each host that has any. |
@@ -71,6 +72,22 @@ Your device may answer `failed` to an install only if the entry certainly isn't 
 The table can't handle packets while it waits for the device, so give a sweep a time limit, as in `tasks.limit_waits(1s, () => table.expire())`. What it has no time for is left for later sweeps. Leftover entries take turns to go first, so a removal that hangs delays the others but can't block them.
 
 Each call takes constant time on average, apart from `new`, `resume` and `expire`, whose work grows with the range and with the entries to take over or remove, and `hosts`, which sorts its list. With all 196,605 ports mapped, a table takes about 17 MB, a refresh about 0.3 µs and `resume` about 60 ms. If every port has a different host it takes about 48 MB, or 57 MB while they all rest. A host is forgotten once it has no ports and no limit of its own, and its room is used again.
+
+## Closing a flow
+When a connection finishes, close its flow, so that it doesn't stay mapped until its timeout.
+```stet
+// Call this when the last of a flow's connections has finished.
+fn hang_up(edit table: Table, flow: Flow) {
+  if table.close(flow) is some(outer_port) { Log.line("closed the mapping on port {outer_port}") }
+}
+```
+**One flow can carry several connections from the same inner port,** so close it only when the last of them has finished. Wait for its final packets too, since `forward` above would give a late one a new mapping, on a port that the other end may not know.
+
+A close ends the mapping at once, for any protocol, however recent or old its traffic. The flow may then ask for a port again. **The closed port rests like any other,** and counts against its host until its quarantine has passed. So with the defaults, a host that closes one connection a second has 120 ports resting.
+
+If the removal doesn't work, the mapping still ends and you still get its port. The entry is left for `expire`, so keep calling that. A close waits for the device, and can be given a time limit as a sweep can.
+
+Closing a flow that has no mapping returns none, changes nothing and doesn't call the device, so it's safe to close twice. But if the flow has mapped again in between, the second close ends the new mapping.
 
 ## Limiting each host
 Without a limit, one host can take the whole range, and so can one flow whose installs keep failing. A limit is from 0, which allows no new flows, to 65,535.
@@ -155,7 +172,9 @@ A call can also be scripted as `:loses_request` or `:loses_reply`. `script_remov
 ## What's proved
 Times are by the device's clock, and the table's time is the latest that it has read. A flow is new if it has no offer, no mapping and no entry that's waiting for removal. Each new flow, sweep, refresh of a mapping, `usage` and `hosts` reads the clock again. The rules are the same for a table that was resumed, except for how it starts.
 - Two live mappings never share an outer port and protocol, and the two lookups always agree.
-- No call ends a mapping that has had traffic inside its timeout. A refresh restarts that timeout, and nothing else does.
+- No call but `close` ends a mapping that has had traffic inside its timeout. A refresh restarts that timeout, and nothing else does.
+- `close` ends its flow's mapping, gives the port that it had, and changes no other port. It asks the device once to remove that entry, and if that works, the flow is new again. If the flow has no mapping, it returns none, changes nothing and doesn't call the device.
+- Recording traffic for a flow or a port that has no mapping changes nothing, so it can't bring a closed one back.
 - `expire` ends just the mappings that had reached their timeouts before it waited for any removal. It asks the device to remove each of their entries, and each that's left over from earlier. `unremoved` is 0 exactly when none is still left over.
 - `offer` evicts exactly when the flow is new, its host isn't at its limit, no port is available and a mapping of its protocol has reached its timeout. It evicts one, and none of that protocol has been idle longer.
 - A new flow whose host isn't at its limit is refused only if no port is available. It's told `eviction_failed` exactly when the removal didn't work, and `full` only if no mapping can be evicted and no port is resting. The wait in `quarantined` is the time until the next port leaves quarantine.
@@ -180,11 +199,11 @@ Times are by the device's clock, and the table's time is the latest that it has 
 - The order among free ports, and which goes first when two ports have rested, or two mappings have been idle, equally long. That includes a resumed table's ports and mappings.
 - The order of `hosts`, and that it lists no host twice.
 - That memory doesn't grow with the hosts that have come and gone.
-- That `expire` tries each entry just once, and the exact counts in a `Sweep`.
+- That `expire` tries each entry just once, and the exact counts in a `Sweep`, including that `expired` leaves out closed mappings.
 - That sweeps with a time limit get to every entry in the end.
 - The defaults and the scripted device.
 - That code which drops, reuses, forges or edits an `Offer`, or copies a `Table`, doesn't compile.
 
-The tests compare the table with a slow model, on a device that's slow, fails, loses calls and has a clock that goes back, and with restarts and changing limits. Another test watches the device from outside, across several restarts. A script takes every port of every protocol through the built package, and resumes with them all. A second takes millions of hosts through it, under a memory limit. The speed and memory above are only measured.
+The tests compare the table with a slow model, on a device that's slow, fails, loses calls and has a clock that goes back, and with closes, restarts and changing limits. Another test watches the device from outside, across several restarts. A script takes every port of every protocol through the built package, resumes with them all and closes them. A second takes millions of hosts through it, under a memory limit. The speed and memory above are only measured.
 
 **Checked at run time.** Confirming or abandoning another table's offer panics, unless this table is holding the same port for the same flow. `has_offer` lets you ask first.
