@@ -170,30 +170,50 @@ test "a failed install leaves nothing on the device" with nat {
 A call can also be scripted as `:loses_request` or `:loses_reply`. `script_removals` does the same for removals, and `latency` makes each install or removal move the clock.
 
 ## What's proved
-Times are by the device's clock, and the table's time is the latest that it has read. A flow is new if it has no offer, no mapping and no entry that's waiting for removal. Each new flow, sweep, refresh of a mapping, `usage` and `hosts` reads the clock again. The rules are the same for a table that was resumed, except for how it starts.
+The table's time is the highest reading that it has had from the device's clock. It reads the clock again for each new flow, sweep, refresh of a mapping, `usage` and `hosts`. A flow is *new* if it has no offer, no mapping and no entry that's waiting for removal. A port is *available* if it's free or has finished its quarantine.
+
+**Mappings**
 - Two live mappings never share an outer port and protocol, and the two lookups always agree.
 - No call but `close` ends a mapping that has had traffic inside its timeout. A refresh restarts that timeout, and nothing else does.
 - `close` ends its flow's mapping, gives the port that it had, and changes no other port. It asks the device once to remove that entry, and if that works, the flow is new again. If the flow has no mapping, it returns none, changes nothing and doesn't call the device.
 - Recording traffic for a flow or a port that has no mapping changes nothing, so it can't bring a closed one back.
-- `expire` ends just the mappings that had reached their timeouts before it waited for any removal. It asks the device to remove each of their entries, and each that's left over from earlier. `unremoved` is 0 exactly when none is still left over.
-- `offer` evicts exactly when the flow is new, its host isn't at its limit, no port is available and a mapping of its protocol has reached its timeout. It evicts one, and none of that protocol has been idle longer.
-- A new flow whose host isn't at its limit is refused only if no port is available. It's told `eviction_failed` exactly when the removal didn't work, and `full` only if no mapping can be evicted and no port is resting. The wait in `quarantined` is the time until the next port leaves quarantine.
-- A config is refused only for a fault that it has. After `new`, every port is free. An offered port is in the range, and is a free one if there is any, or else the one that has rested longest.
-- A resumed table has exactly the mappings that it was given, and their timeouts start at the device's time. Every other port begins its quarantine then, so no port is offered until a full one has passed.
-- `resume` refuses just the configs that `new` does, whatever the list. Otherwise it refuses just the lists that have a bad entry, and gives the first of those and its first reason.
+- `expire` ends just the mappings that had reached their timeouts when the sweep began. It asks the device to remove their entries, and any that are left over from earlier. `unremoved` is 0 exactly when no entry is left waiting for removal.
+
+**Offers**
+- An offered port is in the range. It's a free one if there is any, or else the one that has rested longest.
 - An open offer keeps its port until it's confirmed or abandoned, whatever else is called and however long that takes.
-- A port in quarantine isn't offered until the full time has passed. A mapping that ends can't skip quarantine, and nor can a failed install. The time runs from after the device answered that it had removed the entry, or couldn't install it.
 - An abandoned port is free at once, and the device isn't called.
-- A confirmed offer becomes a mapping exactly when the device says that it installed that entry, and is told `failed` exactly when the device says so.
-- A port that may still have an entry stays out of use until the device says that it removed that entry. Until then the entry's flow, if it has no mapping, is told `awaiting_removal` with that port. Such a request changes nothing, and installs and removes nothing.
+- A confirmed offer becomes a mapping exactly when the device says that it installed the entry. `confirm` fails with `failed` exactly when that's the device's answer.
+- A new flow whose host is below its limit, or has none, is refused only if no port is available.
+- `offer` evicts exactly when such a flow finds no port available, and a mapping of its protocol has reached its timeout. It evicts one, and none of that protocol has been idle longer.
+- A flow is told `eviction_failed` exactly when the evicted entry's removal didn't work, and `full` only if no mapping can be evicted and no port is resting. The wait in `quarantined` is the time until the next port leaves quarantine.
+
+**Quarantine and the device**
+- A port in quarantine isn't offered until the full time has passed. Neither an ended mapping nor a failed install can skip it. It starts only once the device has answered that it removed the entry, or couldn't install it.
+- A port that may still have an entry stays out of use until the device says that it removed that entry. If the entry's flow asks for a port meanwhile, and has no mapping, it's told `awaiting_removal` with the old port. That request changes nothing, and installs and removes nothing.
 - If a table starts with the device's true entries, it never installs a second one for a flow, or for a port and protocol, whichever calls fail or get no answer.
-- A new flow is told `at_limit` exactly when its host's count has reached the limit in force, whichever calls fail or get no answer. That request changes no port, and installs and removes nothing. It gives that limit, and the exact wait until the host is below it, or none if its resting ports aren't enough.
+
+**Limits**
+- A new flow is told `at_limit` exactly when its host's count has reached the limit in force, whichever calls fail or get no answer. That request changes no port, and installs and removes nothing.
+- `at_limit` gives that limit, and the exact wait until the host is below it, or none if its resting ports aren't enough.
 - No offer takes a host over its limit.
-- A port goes on counting against the host that it was offered to until it's abandoned or its quarantine has passed. The ports that begin to rest at a restart count against nobody.
-- Setting or clearing a host's own limit changes no port and no other limit. No other call changes one, and a new or resumed table has none.
+- A port counts against the host that it was offered to until it's abandoned or its quarantine has passed. The ports that begin to rest at a restart count against nobody.
+- Setting or clearing a host's own limit changes no port and no other limit. No other call changes a limit, and no host has its own just after `new` or `resume`.
 - `usage` gives a host's true counts and the limit in force. `hosts` gives the same for just the hosts whose count is above 0. Neither changes any port.
 
-**Where the proofs stop.** They're about one table, and about calls that return or fail, and not one that's cut off, as by a panic in your device. They take the device's word for the time and for its entries, and yours for the list that you resume with. They know only the traffic that you report. A call that's made after your time limit counts as asking the device, though the device never gets it. They see a port's state through the same small function as the code does, `Pool.state`, which is only tested.
+**Starting and restarting**
+- `new` and `resume` refuse a config exactly when it has port 0, an empty range, a timeout of 0 or less, or a negative quarantine. The error names a fault that it has.
+- After `new`, every port is free.
+- After `resume`, the table has exactly the mappings that it was given, and their timeouts start then. Every other port begins its quarantine, so no port is offered until a full one has passed. All of the rules above hold for a resumed table too.
+- With a good config, `resume` refuses just the lists that have a bad entry. It gives the first such entry, and the first reason that applies.
+
+**Where the proofs stop**
+- They take the device's word for the time. So one reading that's far ahead can end mappings that are in use, and cut quarantines short.
+- They take the device's word for its entries, and yours for the list that you resume with. They know only the traffic that you report.
+- They're about one table, and not what carries over to the next. If a close's removal fails and you restart before a sweep has removed the entry, `resume` makes it a mapping again.
+- Once your time limit has passed, the table still "asks the device", but the device never gets the call.
+- They don't cover a call that's cut off, as by a panic in your device.
+- The proofs and the code both read a port's state through one small function, `Pool.state`, which is only tested.
 
 **Only tested:**
 - The order among free ports, and which goes first when two ports have rested, or two mappings have been idle, equally long. That includes a resumed table's ports and mappings.
