@@ -394,6 +394,21 @@ test "a sweep that runs out of time leaves its entries for the next one" {
   expect table.expire() == Sweep { expired: 0, unremoved: 0 } and Device.entries.is_empty()
 }
 
+test "a removal that fails or gets no answer doesn't stop a sweep that has time" {
+  var table = Table.new()
+  for host in 1..=3 { _ = table.open(flow_from(host)) }
+  Device.advance(5m)
+  Device.script_removals([:refuses])
+  if each(true, false) {
+    Device.script_removals([:loses_request])
+  } else {
+    Device.remove.answer_next(:timed_out)
+  }
+
+  expect table.expire() == Sweep { expired: 3, unremoved: 2 }
+  expect table.expire() == Sweep { expired: 0, unremoved: 0 } and Device.entries.is_empty()
+}
+
 test "lost calls and replies neither double up a port nor leak one" {
   var table = table_of(2, quarantine: 0s)
 
