@@ -210,6 +210,13 @@ pub unique type Table {
       }
     }
   }
+  // No call goes on waiting once its caller is out of time, since Stet stops a task that does.
+  claim every pub method {
+    before Device.install(_) { is_in_time() }
+  }
+  claim every pub method {
+    before Device.remove(_) { is_in_time() }
+  }
   // A quarantine is dated by a reading of the clock that's made after the entry's removal. The
   // methods that are left out can't remove one, as their `uses` lists show.
   claim every pub method except [
@@ -1027,6 +1034,11 @@ spec fn ends_just_the_idle(before: Pool, after: Pool, time: MonotonicTime) -> Bo
       after.state(port) == before.state(port)
     }
   }
+}
+
+// No wait has said that the caller is canceled or past its deadline.
+spec fn is_in_time() -> Bool {
+  not Device.install returned :canceled and not Device.remove returned :canceled
 }
 
 spec fn has_no_leftovers(ports: Pool) -> Bool {
