@@ -27,6 +27,7 @@ None.
 14. Memory never grows with the hosts that have come and gone.
 15. A close ends that flow's mapping, and no other.
 16. Nothing but a close ends a mapping before its timeout.
+17. A sweep that runs out of time still returns, wherever it runs, and loses track of no entry.
 
 ## Other rules
 - Each protocol has the whole range to itself, so a request never evicts another protocol's mapping.

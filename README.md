@@ -69,7 +69,11 @@ If an install gets no answer, or a removal doesn't work, the flow has no mapping
 
 Your device may answer `failed` to an install only if the entry certainly isn't there. It has to answer `removed` for an entry that's already gone, and mustn't let an unanswered install land after that.
 
-The table can't handle packets while it waits for the device, so give a sweep a time limit, as in `tasks.limit_waits(1s, () => table.expire())`. What it has no time for is left for later sweeps. Leftover entries take turns to go first, so a removal that hangs delays the others but can't block them.
+The table can't handle packets while it waits for the device, so give a sweep a time limit, as in `tasks.limit_waits(1s, () => table.expire())`. However late it is, it ends every idle mapping and returns. The entries that it has no time for are counted as `unremoved`, and left for later sweeps. While there's time, a removal that fails or gets no answer doesn't stop it.
+
+**A time limit can't cut short a device that blocks,** as a write to a stalled pipe or a stuck disk does. The sweep, and the table, wait until that call returns.
+
+Leftover entries take turns to go first, so a removal that hangs delays the others but can't block them.
 
 Each call takes constant time on average, apart from `new`, `resume` and `expire`, whose work grows with the range and with the entries to take over or remove, and `hosts`, which sorts its list. With all 196,605 ports mapped, a table takes about 17 MB, a refresh about 0.3 µs and `resume` about 60 ms. If every port has a different host it takes about 48 MB, or 57 MB while they all rest. A host is forgotten once it has no ports and no limit of its own, and its room is used again.
 
@@ -177,7 +181,7 @@ The table's time is the highest reading that it has had from the device's clock.
 - No call but `close` ends a mapping that has had traffic inside its timeout. A refresh restarts that timeout, and nothing else does.
 - `close` ends its flow's mapping, gives the port that it had, and changes no other port. It asks the device once to remove that entry, and if that works, the flow is new again. If the flow has no mapping, it returns none, changes nothing and doesn't call the device.
 - Recording traffic for a flow or a port that has no mapping changes nothing, so it can't bring a closed one back.
-- `expire` ends just the mappings that had reached their timeouts when the sweep began. It asks the device to remove their entries, and any that are left over from earlier. `unremoved` is 0 exactly when no entry is left waiting for removal.
+- `expire` ends just the mappings that had reached their timeouts when the sweep began. It asks the device to remove their entries, and any that are left over from earlier, until it's told that you're out of time. `unremoved` is 0 exactly when no entry is left waiting for removal.
 
 **Offers**
 - An offered port is in the range. It's a free one if there is any, or else the one that has rested longest.
@@ -192,6 +196,7 @@ The table's time is the highest reading that it has had from the device's clock.
 - A port in quarantine isn't offered until the full time has passed. Neither an ended mapping nor a failed install can skip it. It starts only once the device has answered that it removed the entry, or couldn't install it.
 - A port that may still have an entry stays out of use until the device says that it removed that entry. If the entry's flow asks for a port meanwhile, and has no mapping, it's told `awaiting_removal` with the old port. That request changes nothing, and installs and removes nothing.
 - If a table starts with the device's true entries, it never installs a second one for a flow, or for a port and protocol, whichever calls fail or get no answer.
+- Once an install or a removal comes back `canceled`, which means that you're out of time, that call of the table makes no other.
 
 **Limits**
 - A new flow is told `at_limit` exactly when its host's count has reached the limit in force, whichever calls fail or get no answer. That request changes no port, and installs and removes nothing.
@@ -211,7 +216,7 @@ The table's time is the highest reading that it has had from the device's clock.
 - They take the device's word for the time. So one reading that's far ahead can end mappings that are in use, and cut quarantines short.
 - They take the device's word for its entries, and yours for the list that you resume with. They know only the traffic that you report.
 - They're about one table, and not what carries over to the next. If a close's removal fails and you restart before a sweep has removed the entry, `resume` makes it a mapping again.
-- Once your time limit has passed, the table still "asks the device", but the device never gets the call.
+- A call that's made after your time limit still counts as "asking the device", though the device never gets it.
 - They don't cover a call that's cut off, as by a panic in your device.
 - The proofs and the code both read a port's state through one small function, `Pool.state`, which is only tested.
 

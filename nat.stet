@@ -159,6 +159,9 @@ pub fn Usage.count(self) -> Int uses nothing { @offered + @mapped + @awaiting_re
 // An outer port that's held for a flow, until the table that made it confirms or abandons it.
 pub unique type Offer { pub readonly flow: Flow, pub readonly outer_port: u16 } must finish
 
+// An outer port of one protocol.
+data Place { protocol: Protocol, outer_port: u16 }
+
 // The limits that single hosts have been given, which override the config's.
 type OwnLimits = Map<(Addr, Protocol), u16>
 
@@ -496,7 +499,8 @@ pub fn Table.offer(edit self, flow: Flow) -> Offer fails Refusal uses Device.now
     }
 
     ports.revoke(idle)
-    if not remove_entry(edit ports, edit @now, flow.protocol, idle) { fail :eviction_failed }
+    answer = remove_entry(edit ports, edit @now, flow.protocol, idle)
+    if answer is not :removed { fail :eviction_failed }
   }
 
   // An eviction gives the flow no port, so it's still new.
@@ -671,7 +675,8 @@ pub fn Table.close(edit self, flow: Flow) -> u16? uses Device.now, Device.remove
 }
 
 // Ends every mapping that has been idle for its whole timeout, and removes its entry. It also tries
-// again to remove each entry that's left over from earlier. Call it every few seconds.
+// again to remove each entry that's left over from earlier. Call it every few seconds. If the
+// caller runs out of time, the entries that are left wait for later sweeps.
 pub fn Table.expire(edit self) -> Sweep uses Device.now, Device.remove {
   // It goes by a time that it read before any removal, so a slow one runs down no timeout.
   claim before Device.remove(_) { Device.now called }
@@ -681,7 +686,8 @@ pub fn Table.expire(edit self) -> Sweep uses Device.now, Device.remove {
       ends_just_the_idle((old self).pool(protocol), @pool(protocol), max(old @now, time))
     }
 
-  claim every protocol: Protocol { has_tried_each_removal(@pool(protocol), protocol) }
+  claim not is_in_time()
+    or every protocol: Protocol { has_tried_each_removal(@pool(protocol), protocol) }
   claim (result.unremoved == 0) == every protocol: Protocol { has_no_leftovers(@pool(protocol)) }
 
   // It never removes a live mapping's entry.
@@ -691,7 +697,7 @@ pub fn Table.expire(edit self) -> Sweep uses Device.now, Device.remove {
 
   // All mappings are judged before the first wait, since traffic can't be recorded during one.
   now = read_clock(edit @now)
-  var expired = 0, unremoved = 0
+  var expired = 0
   for edit ports in @pools {
     ports.advance(now)
     expired += ports.revoke_idle()
@@ -703,10 +709,8 @@ pub fn Table.expire(edit self) -> Sweep uses Device.now, Device.remove {
   }
 
   first = @pools[Int(@leader)].revoked().first()
-  for protocol in [@leader, @leader.next(), @leader.next().next()] {
-    unremoved += remove_revoked(edit @pools[Int(protocol)], edit @now, protocol)
-  }
-
+  places = @revoked(@leader) + @revoked(@leader.next()) + @revoked(@leader.next().next())
+  unremoved = places.size - remove_in_turn(edit @pools, edit @now, places)
   prove every protocol: Protocol { only_released(judged[Int(protocol)], @pools[Int(protocol)]) }
 
   // One removal can use up all of the caller's time, so leftover entries take turns to go first.
@@ -728,30 +732,23 @@ table Protocol.next(self) -> Protocol {
   :icmp => :tcp
 }
 
-// Tries to remove the entry of each revoked port, and returns how many may still be there.
-fn remove_revoked(edit ports: Pool, edit now: MonotonicTime, protocol: Protocol) -> Int {
-  proved require ports.now() <= now
-  claim only_released(old ports, ports) and waits_for_removals(old ports, ports, protocol)
-  claim has_tried_each_removal(ports, protocol) and rests_from_removals(ports, old now)
-  claim ports.now() <= now and keeps_device_time(old now, now)
-  claim result >= 0 and (result == 0) == has_no_leftovers(ports)
-  claim every Device.remove(entry) returned _ {
-    entry.flow.protocol == protocol and (old ports).state(entry.outer_port) is :removing(_)
+// Returns the ports of a protocol that are waiting for their entries' removal.
+fn Table.revoked(self, protocol: Protocol) -> List<Place> {
+  @pools[Int(protocol)].revoked().map(outer_port => Place { protocol, outer_port })
+}
+
+// Tries to remove each revoked port's entry, until the caller is out of time. Returns how many
+// went.
+fn remove_in_turn(edit pools: [Pool; 3], edit now: MonotonicTime, places: [Place]) -> Int {
+  var removed = 0
+  for place in places {
+    Place { protocol, outer_port } = place
+    answer = remove_entry(edit pools[Int(protocol)], edit now, protocol, outer_port)
+    if answer is :canceled { break }
+    if answer is :removed { removed += 1 }
   }
 
-  var unremoved = 0
-  revoked = ports.revoked()
-  for at, outer_port in revoked {
-    invariant only_released(old ports, ports) and waits_for_removals(old ports, ports, protocol)
-    invariant every i in at..revoked.size { ports.state(revoked[i]) is :removing(_) }
-    invariant rests_from_removals(ports, old now)
-    invariant every i in 0..at { has_tried_removal(ports, protocol, revoked[i]) }
-    invariant (unremoved == 0) == every i in 0..at { ports.state(revoked[i]) is not :removing(_) }
-
-    if not remove_entry(edit ports, edit now, protocol, outer_port) { unremoved += 1 }
-  }
-
-  unremoved
+  removed
 }
 
 // Asks the device to remove a revoked port's entry. The quarantine starts once that's done.
@@ -760,19 +757,22 @@ fn remove_entry(
   edit now: MonotonicTime,
   protocol: Protocol,
   outer_port: u16,
-) -> Bool {
+) -> Device.remove {
   proved require ports.state(outer_port) is :removing(_) and ports.now() <= now
+  spec is_removed = result is :removed
+
+  claim Device.remove.calls.size == 1 and Device.remove.calls[0].result == result
   claim has_tried_removal(ports, protocol, outer_port)
   claim rests_from_removals(ports, old now)
   claim ports.rules == old ports.rules and keeps_device_time(old now, now)
-  claim if result {
+  claim if is_removed {
     ports.now() == now
   } else {
     ports.now() == (old ports).now() and now == old now
   }
 
   claim ports.state(outer_port)
-    == if result { State.quarantined(ports.now()) } else { (old ports).state(outer_port) }
+    == if is_removed { State.quarantined(ports.now()) } else { (old ports).state(outer_port) }
   claim every other: u16 {
     other == outer_port or ports.state(other) == (old ports).state(other)
   }
@@ -780,16 +780,16 @@ fn remove_entry(
   // The entry's flow has no mapping afterward, and no port at all if the removal worked.
   claim every Device.remove(entry) returned _ {
     entry.flow.protocol == protocol
-      and ports.port_of(entry.flow.inner()) == if result { none } else { outer_port }
+      and ports.port_of(entry.flow.inner()) == if is_removed { none } else { outer_port }
   }
 
   :removing(inner) = ports.state(outer_port) else panic("the port has been revoked")
   answer = Device.remove(Entry { flow: flow_of(inner, protocol), outer_port })
-  if answer is not :removed { return false }
+  if answer is not :removed { return answer }
 
   ports.advance(read_clock(edit now))
   ports.release(outer_port)
-  true
+  :removed
 }
 
 // Returns the port that a flow is mapped to. This doesn't count as traffic.
