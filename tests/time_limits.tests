@@ -1,7 +1,7 @@
 // Sweeps under a caller's time limit. The scripted device never really waits, so these tests have
 // a device of their own.
 import addr { Addr }
-import nat { Config, Device, Entry, Flow, Protocol, Table }
+import nat { Config, Device, Entry, Flow, Protocol, Sweep, Table }
 import tasks
 
 // What the device does every time that it's asked to remove a flow's entry.
@@ -14,7 +14,10 @@ type Removal =
 // There's one inside host for each kind of removal.
 fn host_for(removal: Removal) -> Addr { :v4(0x0a00_0002 + u32(Int(removal))) }
 
-type WaitingDevice { entries: List<Entry> = [] }
+type WaitingDevice {
+  entries: List<Entry> = [],
+  recovered: Flow? = none,  // Its removal works, whatever its host.
+}
 
 WaitingDevice is Device {
   fn now(self) -> MonotonicTime { Clock.monotonic() }
@@ -25,7 +28,7 @@ WaitingDevice is Device {
   }
 
   fn remove(edit self, entry: Entry) -> Device.remove {
-    host = entry.flow.address
+    host = if entry.flow == @recovered { host_for(:works) } else { entry.flow.address }
     if host == host_for(:refuses) { return :failed }
     if host != host_for(:works) {
       takes = if host == host_for(:hangs) { 1h } else { 600ms }
@@ -85,4 +88,49 @@ test "sweeps with a time limit remove every entry that can be removed" (
   }
 
   expect not Device.entries.any(entry => removable.has(entry.flow))
+}
+
+// Sweeps for at most a second, and returns 5 s after it began.
+fn sweep_on_schedule(edit table: Table) -> Sweep {
+  next = Clock.monotonic() + 5s
+  result = tasks.limit_waits(1s, () => table.expire())
+  _ = tasks.sleep(next - Clock.monotonic())
+  result
+}
+
+fn has_entry(flow: Flow) -> Bool { Device.entries.any(entry => entry.flow == flow) }
+
+// Leaves 100 entries whose removals have hung through an hour of sweeps, and returns their flows.
+fn hang_for_an_hour(edit table: Table) -> List<Flow> {
+  hung = List.filled_by(100, _ => open(edit table, :udp, :hangs))
+  _ = tasks.sleep(5m)
+  for _ in 0..720 { expect sweep_on_schedule(edit table).unremoved == 100 }
+  hung
+}
+
+test "100 removals that hang don't keep another host's flow out for over ten sweeps" {
+  var table = Table.new()
+  _ = hang_for_an_hour(edit table)
+  flow = open(edit table, each(Protocol.all), :works)
+  while sweep_on_schedule(edit table).expired == 0 {}
+
+  for _ in 0..10 { _ = sweep_on_schedule(edit table) }
+  expect not has_entry(flow)
+  table.abandon(table.offer(flow))
+}
+
+test "a removal that stops hanging works in the end, though every sweep has a new entry" {
+  var table = Table.new()
+  hung = hang_for_an_hour(edit table)
+  recovered = hung[each(0, 50, 99)]
+  Device.recovered = recovered
+  for _ in 0..400 {
+    _ = open(edit table, :udp, :works)
+    _ = sweep_on_schedule(edit table)
+  }
+
+  expect not has_entry(recovered)
+  _ = tasks.sleep(5m)
+  for _ in 0..10 { _ = sweep_on_schedule(edit table) }
+  expect sweep_on_schedule(edit table).unremoved == 99 == Device.entries.size
 }
