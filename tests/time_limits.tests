@@ -2,6 +2,7 @@
 // a device of their own.
 import addr { Addr }
 import nat { Config, Device, Entry, Flow, Protocol, Sweep, Table }
+import random
 import tasks
 
 // What the device does every time that it's asked to remove a flow's entry.
@@ -16,7 +17,10 @@ fn host_for(removal: Removal) -> Addr { :v4(0x0a00_0002 + u32(Int(removal))) }
 
 type WaitingDevice {
   entries: List<Entry> = [],
-  recovered: Flow? = none,  // Its removal works, whatever its host.
+  recovered: Flow? = none,  // Its removal works slowly, whatever its host.
+  refusal_takes: Duration = 0s,
+  asked: Set<Flow> = Set(),
+  failed_retries: Int = 0,
 }
 
 WaitingDevice is Device {
@@ -28,16 +32,28 @@ WaitingDevice is Device {
   }
 
   fn remove(edit self, entry: Entry) -> Device.remove {
-    host = if entry.flow == @recovered { host_for(:works) } else { entry.flow.address }
-    if host == host_for(:refuses) { return :failed }
-    if host != host_for(:works) {
-      takes = if host == host_for(:hangs) { 1h } else { 600ms }
-      if tasks.sleep(takes) is not :woke { return :canceled }
+    host = if entry.flow == @recovered { host_for(:works_slowly) } else { entry.flow.address }
+    answer = answer_for(host, @refusal_takes)
+    if answer is :removed {
+      @entries.retain(other => other != entry)
+    } else if @asked.has(entry.flow) {
+      @failed_retries += 1
     }
 
-    @entries.retain(other => other != entry)
-    :removed
+    @asked.add(entry.flow)
+    answer
   }
+}
+
+fn answer_for(host: Addr, refusal_takes: Duration) -> Device.remove {
+  if host == host_for(:works) { return :removed }
+  if host == host_for(:refuses) {
+    if refusal_takes > 0s { _ = tasks.sleep(refusal_takes) }
+    return :failed
+  }
+
+  takes = if host == host_for(:hangs) { 1h } else { 600ms }
+  if tasks.sleep(takes) is :woke { :removed } else { :canceled }
 }
 
 with Device = WaitingDevice {}
@@ -133,4 +149,78 @@ test "a removal that stops hanging works in the end, though every sweep has a ne
   _ = tasks.sleep(5m)
   for _ in 0..10 { _ = sweep_on_schedule(edit table) }
   expect sweep_on_schedule(edit table).unremoved == 99 == Device.entries.size
+}
+
+// Maps a flow with any protocol and one of these removals, and sometimes closes it, in time or not.
+fn open_any(edit table: Table, edit rng: random.Rng, removals: [Removal]) {
+  flow = open(edit table, Protocol.all[rng.below(3)], removals[rng.below(removals.size)])
+  if rng.below(8) == 0 {
+    _ = tasks.limit_waits(rng.below(2) * 1s, () => table.close(flow))
+  }
+}
+
+// An entry is held up by a sweep that doesn't ask about it, but does retry another in vain.
+test "entries that were asked about in vain hold no other up for over ten sweeps" (seed: u64) {
+  var rng = random.new(seed), table = Table.new(Config { first_port: 1, last_port: 400 })
+  var held_up = Map<Flow, Int>()
+  removals = List.filled_by(3, _ => Removal.all[rng.below(Removal.all.size)])
+  Device.refusal_takes = rng.below(3) * 300ms
+  for _ in 0..80 {
+    arrivals = if rng.below(20) == 0 { rng.below(60) } else { rng.below(2) }
+    for _ in 0..arrivals { open_any(edit table, edit rng, removals) }
+
+    // A sweep that has no time asks about nothing, so it mustn't cost an entry its place.
+    if rng.below(8) == 0 {
+      _ = tasks.sleep(3h)
+      _ = tasks.limit_waits(0s, () => table.expire())
+    }
+
+    failed_retries = Device.failed_retries
+    sweep(edit table)
+    if Device.failed_retries == failed_retries { continue }
+
+    asked = Device.asked
+    for entry in Device.entries.filter(entry => not asked.has(entry.flow)) {
+      held_up.increment(entry.flow)
+      expect held_up[entry.flow] <= 10
+    }
+  }
+}
+
+// The entries that are `waiting` have all been asked about in vain before the last one recovers.
+test "new entries don't keep one that was asked about in vain from being removed in the end" (
+  waiting: [(Protocol, Removal); 3],
+  protocol: Protocol,
+  arrivals: [(Protocol, Removal); 2],
+) {
+  var table = Table.new(Config { first_port: 1, last_port: 6 })
+  for (other, removal) in waiting { _ = open(edit table, other, removal) }
+  stuck = open(edit table, protocol, :hangs)
+  for _ in 0..20 { sweep(edit table) }
+
+  Device.recovered = stuck
+  for _ in 0..60 {
+    for (other, removal) in arrivals {
+      _ = open(edit table, other, removal) catch _ { continue }
+    }
+
+    sweep(edit table)
+  }
+
+  expect not has_entry(stuck)
+}
+
+test "removals that hang hold no other up when sweeps are canceled, and have no time limit" {
+  var table = Table.new()
+  for _ in 0..30 { _ = open(edit table, :udp, :hangs) }
+  for _ in 0..100 { sweep_until_canceled(edit table) }
+
+  flow = open(edit table, :udp, :works)
+  for _ in 0..=10 { sweep_until_canceled(edit table) }
+  expect not has_entry(flow)
+}
+
+fn sweep_until_canceled(edit table: Table) {
+  _ = tasks.sleep(3h)
+  _ = tasks.cancel_when(() => table.expire(), () => { _ = tasks.sleep(1s) })
 }
