@@ -28,6 +28,8 @@ None.
 15. A close ends that flow's mapping, and no other.
 16. Nothing but a close ends a mapping before its timeout.
 17. A sweep that runs out of time still returns, wherever it runs, and loses track of no entry.
+18. However many entries the device has been asked in vain to remove, they hold up one that it hasn't
+    been asked about for at most ten sweeps. Each that can be removed still is in the end.
 
 ## Other rules
 - Each protocol has the whole range to itself, so a request never evicts another protocol's mapping.
@@ -44,6 +46,11 @@ None.
   Its offer stays open, and its entry is left for `expire`.
 - A sweep never counts a closed mapping as `expired`, even if it's the one to get the entry removed.
   Until the entry is gone, it counts as `unremoved`.
+- A close or an eviction whose removal doesn't work has asked the device in vain, as a sweep has.
+- A removal that comes back `canceled` may never have reached the device, so it doesn't count as
+  asking, unless it's the first of a sweep that began in time.
+- An untried entry whose removal is a sweep's last, and doesn't work, usually goes first in the next
+  sweep, since it may just have lacked time.
 - After a failed install the port goes into quarantine, since a packet has already gone out from it.
 - If an install gets no answer, or a removal doesn't succeed, the old port's quarantine starts when
   `expire` gets its entry removed.

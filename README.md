@@ -73,7 +73,7 @@ The table can't handle packets while it waits for the device, so give a sweep a 
 
 **A time limit can't cut short a device that blocks,** as a write to a stalled pipe or a stuck disk does. The sweep, and the table, wait until that call returns.
 
-Leftover entries take turns to go first, so a removal that hangs delays the others but can't block them.
+However many entries the device has been asked in vain to remove, **they hold up one that it hasn't been asked about for at most ten sweeps.** They're still retried, and each that can be removed is in the end, though that takes longer when many hang or new entries keep the sweeps busy. Nobody can know which untried removals will hang, so those can still delay one another: if 100 that hang expire together, an entry that's behind them waits about 100 sweeps.
 
 Each call takes constant time on average, apart from `new`, `resume` and `expire`, whose work grows with the range and with the entries to take over or remove, and `hosts`, which sorts its list. With all 196,605 ports mapped, a table takes about 17 MB, a refresh about 0.3 µs and `resume` about 60 ms. If every port has a different host it takes about 48 MB, or 57 MB while they all rest. A host is forgotten once it has no ports and no limit of its own, and its room is used again.
 
@@ -225,7 +225,8 @@ The table's time is the highest reading that it has had from the device's clock.
 - The order of `hosts`, and that it lists no host twice.
 - That memory doesn't grow with the hosts that have come and gone.
 - That `expire` tries each entry just once, and the exact counts in a `Sweep`, including that `expired` leaves out closed mappings.
-- That sweeps with a time limit get to every entry in the end.
+- That sweeps with a time limit get to every entry in the end, and that failed removals hold up an untried one for at most ten sweeps.
+- That a sweep which runs far over its limit returns, in an isolated task or a cleanup.
 - The defaults and the scripted device.
 - That code which drops, reuses, forges or edits an `Offer`, or copies a `Table`, doesn't compile.
 

@@ -6,10 +6,12 @@ pub module
 must only panic explicitly
 
 import addr { Addr, Endpoint }
+import ./internal/backlog { Backlog }
 import ./internal/charges { count_at, counts_are_exact, held_by, is_wait_below, resting_for }
 import ./internal/pool {
   Pool, Rules, State, an_offer_adds_one, does_no_harm, keeps_active_mappings,
 }
+import ./internal/time_limit { has_time }
 
 // Each protocol has the whole range of ports to itself. For ICMP, the port is the query's id.
 pub type Protocol = tcp | udp | icmp
@@ -171,8 +173,7 @@ pub unique type Table {
   // The latest time that the device has given. A pool is brought up to it before it's used.
   now: MonotonicTime,
   pools: [Pool; 3],
-  // The protocol whose entries `expire` removes first.
-  leader: Protocol = :tcp,
+  backlog: Backlog<Place> = Backlog(),
   own_limits: OwnLimits = Map(),
 }
   claim @config.quarantine >= 0s
@@ -500,6 +501,7 @@ pub fn Table.offer(edit self, flow: Flow) -> Offer fails Refusal uses Device.now
 
     ports.revoke(idle)
     answer = remove_entry(edit ports, edit @now, flow.protocol, idle)
+    record_answer(edit @backlog, Place { protocol: flow.protocol, outer_port: idle }, answer)
     if answer is not :removed { fail :eviction_failed }
   }
 
@@ -670,7 +672,8 @@ pub fn Table.close(edit self, flow: Flow) -> u16? uses Device.now, Device.remove
   outer_port = try @outer_port(flow)
   edit ports = @pools[Int(flow.protocol)]
   ports.revoke(outer_port)
-  _ = remove_entry(edit ports, edit @now, flow.protocol, outer_port)
+  answer = remove_entry(edit ports, edit @now, flow.protocol, outer_port)
+  record_answer(edit @backlog, Place { protocol: flow.protocol, outer_port }, answer)
   outer_port
 }
 
@@ -708,28 +711,17 @@ pub fn Table.expire(edit self) -> Sweep uses Device.now, Device.remove {
     ends_just_the_idle((old self).pool(protocol), judged[Int(protocol)], now)
   }
 
-  first = @pools[Int(@leader)].revoked().first()
-  places = @revoked(@leader) + @revoked(@leader.next()) + @revoked(@leader.next().next())
-  unremoved = places.size - remove_in_turn(edit @pools, edit @now, places)
+  var places = @revoked(:tcp) + @revoked(:udp) + @revoked(:icmp)
+  @backlog.arrange(edit places)
+  removed = remove_in_turn(edit @pools, edit @now, places)
+  @backlog.record_sweep(places, removed)
   prove every protocol: Protocol { only_released(judged[Int(protocol)], @pools[Int(protocol)]) }
-
-  // One removal can use up all of the caller's time, so leftover entries take turns to go first.
-  if unremoved > 0 {
-    if first is some(outer_port) { @pools[Int(@leader)].postpone(outer_port) }
-    @leader = @leader.next()
-  }
 
   prove every protocol: Protocol {
     ends_just_the_idle((old self).pool(protocol), @pools[Int(protocol)], now)
   }
 
-  Sweep { expired, unremoved }
-}
-
-table Protocol.next(self) -> Protocol {
-  :tcp  => :udp
-  :udp  => :icmp
-  :icmp => :tcp
+  Sweep { expired, unremoved: places.size - removed.count(is_removed => is_removed) }
 }
 
 // Returns the ports of a protocol that are waiting for their entries' removal.
@@ -737,18 +729,29 @@ fn Table.revoked(self, protocol: Protocol) -> List<Place> {
   @pools[Int(protocol)].revoked().map(outer_port => Place { protocol, outer_port })
 }
 
-// Tries to remove each revoked port's entry, until the caller is out of time. Returns how many
-// went.
-fn remove_in_turn(edit pools: [Pool; 3], edit now: MonotonicTime, places: [Place]) -> Int {
-  var removed = 0
-  for place in places {
+// Tries to remove each revoked port's entry, until the caller is out of time. For each one that the
+// device was asked about, it returns whether the entry went.
+fn remove_in_turn(edit pools: [Pool; 3], edit now: MonotonicTime, places: [Place]) -> List<Bool> {
+  var removed = List<Bool>()
+  began_in_time = not places.is_empty() and has_time()
+  for at, place in places {
     Place { protocol, outer_port } = place
     answer = remove_entry(edit pools[Int(protocol)], edit now, protocol, outer_port)
-    if answer is :canceled { break }
-    if answer is :removed { removed += 1 }
+    if answer is :canceled {
+      // The device may never have got the call, unless it's the first of a sweep that had time.
+      if at == 0 and began_in_time { removed.push(false) }
+      break
+    }
+
+    removed.push(answer is :removed)
   }
 
   removed
+}
+
+// Records how a removal went outside a sweep. The device may never have got one that was canceled.
+fn record_answer(edit backlog: Backlog<Place>, place: Place, answer: Device.remove) {
+  if answer is not :removed | :canceled { backlog.record_failure(place) }
 }
 
 // Asks the device to remove a revoked port's entry. The quarantine starts once that's done.

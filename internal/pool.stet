@@ -137,8 +137,7 @@ pub fn Pool.longest_idle(self) -> u16? {
   if @now() - @queues.since(slot) >= @rules.timeout { @port(slot) } else { none }
 }
 
-// Returns the ports that have been revoked but not released, in the order that they were revoked or
-// last postponed.
+// Returns the ports that have been revoked but not released, in the order that they were revoked.
 pub fn Pool.revoked(self) -> List<u16> {
   claim every port: u16 { result.has(port) == (@state(port) is :removing(_)) }
   claim every i in 0..result.size {
@@ -278,14 +277,6 @@ pub fn Pool.revoke_idle(edit self) -> Int {
   }
 
   count
-}
-
-// Moves a port behind the other revoked ones, if it's still revoked.
-pub fn Pool.postpone(edit self, port: u16) {
-  claim @state(port) == (old self).state(port) and only_changed(old self, self, port)
-
-  if @state(port) is :removing(_) { @queues.set(@slot(port), :removing) }
-  prove charges_of(@queues, @last_hosts) == (old self).charges()
 }
 
 // Starts the quarantine of a revoked port, once the device is known to have no entry for it.
