@@ -726,15 +726,43 @@ pub fn Table.expire(edit self) -> Sweep uses Device.now, Device.remove {
 
 // Returns the ports of a protocol that are waiting for their entries' removal.
 fn Table.revoked(self, protocol: Protocol) -> List<Place> {
+  claim every place: Place {
+    result.has(place)
+      == (place.protocol == protocol and @state(protocol, place.outer_port) is :removing(_))
+  }
+
+  claim are_distinct(result)
+
   @pools[Int(protocol)].revoked().map(outer_port => Place { protocol, outer_port })
 }
 
 // Tries to remove each revoked port's entry, until the caller is out of time. For each one that the
 // device was asked about, it returns whether the entry went.
 fn remove_in_turn(edit pools: [Pool; 3], edit now: MonotonicTime, places: [Place]) -> List<Bool> {
+  proved require every ports in pools { ports.now() <= now }
+  proved require are_distinct(places) and are_the_leftovers(places, pools)
+  claim have_only_released(old pools, pools, old now, now) and keeps_device_time(old now, now)
+  claim not is_in_time()
+    or every protocol: Protocol { has_tried_each_removal(pools[Int(protocol)], protocol) }
+  claim before Device.remove(_) { is_in_time() }
+  claim result.size <= places.size
+  claim (result.count(is_removed => is_removed) == places.size)
+    == every protocol: Protocol { has_no_leftovers(pools[Int(protocol)]) }
+  claim every Device.remove(entry) returned _ {
+    (old pools)[Int(entry.flow.protocol)].state(entry.outer_port) is :removing(_)
+  }
+
   var removed = List<Bool>()
   began_in_time = not places.is_empty() and has_time()
   for at, place in places {
+    invariant removed.size == at and is_in_time()
+    invariant have_only_released(old pools, pools, old now, now)
+    invariant every i in at..places.size { is_leftover(places[i], pools) }
+    invariant every i in 0..at { removed[i] == not is_leftover(places[i], pools) }
+    invariant every i in 0..at {
+      has_tried_removal(pools[Int(places[i].protocol)], places[i].protocol, places[i].outer_port)
+    }
+
     Place { protocol, outer_port } = place
     answer = remove_entry(edit pools[Int(protocol)], edit now, protocol, outer_port)
     if answer is :canceled {
@@ -746,6 +774,9 @@ fn remove_in_turn(edit pools: [Pool; 3], edit now: MonotonicTime, places: [Place
     removed.push(answer is :removed)
   }
 
+  prove lists_each_leftover(places, pools)
+  prove (removed.count(is_removed => is_removed) == places.size)
+    == every place in places { not is_leftover(place, pools) }
   removed
 }
 
@@ -1042,6 +1073,49 @@ spec fn ends_just_the_idle(before: Pool, after: Pool, time: MonotonicTime) -> Bo
 // No wait has said that the caller is canceled or past its deadline.
 spec fn is_in_time() -> Bool {
   not Device.install returned :canceled and not Device.remove returned :canceled
+}
+
+spec fn is_leftover(place: Place, pools: [Pool; 3]) -> Bool {
+  pools[Int(place.protocol)].state(place.outer_port) is :removing(_)
+}
+
+spec fn are_the_leftovers(places: [Place], pools: [Pool; 3]) -> Bool {
+  (every place in places { is_leftover(place, pools) }) and lists_each_leftover(places, pools)
+}
+
+spec fn lists_each_leftover(places: [Place], pools: [Pool; 3]) -> Bool {
+  every protocol: Protocol {
+    every outer_port: u16 {
+      if pools[Int(protocol)].state(outer_port) is :removing(_) {
+        places.has(Place { protocol, outer_port })
+      }
+    }
+  }
+}
+
+spec fn are_distinct(places: [Place]) -> Bool {
+  every i in 0..places.size {
+    every j in 0..i { places[i] != places[j] }
+  }
+}
+
+// Between these times, ports have only begun to rest, each once the device had removed its entry.
+spec fn have_only_released(
+  before: [Pool; 3],
+  pools: [Pool; 3],
+  start: MonotonicTime,
+  now: MonotonicTime,
+) -> Bool {
+  (every protocol: Protocol {
+    only_released(before[Int(protocol)], pools[Int(protocol)])
+      and waits_for_removals(before[Int(protocol)], pools[Int(protocol)], protocol)
+      and pools[Int(protocol)].now() <= now
+  })
+    and after Device.remove(entry) returned :removed {
+      any Device.now() returned time {
+        rests_from(pools[Int(entry.flow.protocol)], entry.outer_port, max(start, time))
+      }
+    }
 }
 
 spec fn has_no_leftovers(ports: Pool) -> Bool {
