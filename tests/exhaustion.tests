@@ -1,0 +1,33 @@
+// A user's tests of a full table on the scripted device. Each has to take a few seconds at most.
+import nat { Device, Flow, Protocol, Sweep, Table }
+
+with nat
+
+const port_count = 64_512
+
+// Maps every port of the default range for each protocol, and returns the flows, oldest first.
+fn fill(edit table: Table) -> List<Flow> {
+  flows = Protocol.all.flat_map(protocol => {
+    List.filled_by(port_count, port => Flow {
+      address: :v4(0x0a00_0002),
+      port: u16(port),
+      protocol,
+    })
+  })
+
+  for flow in flows { table.confirm(table.offer(flow)) }
+  flows
+}
+
+test "a full table expires" {
+  var table = Table.new()
+  _ = fill(edit table)
+  Device.advance(3h)
+  expect table.expire() == Sweep { expired: 193_536, unremoved: 0 } and Device.entries.is_empty()
+}
+
+test "a full table is closed, newest first" {
+  var table = Table.new()
+  for flow in fill(edit table).reversed() { expect table.close(flow) is not none }
+  expect Device.entries.is_empty()
+}
