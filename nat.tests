@@ -485,6 +485,33 @@ test "the scripted device follows its script in order, and then works" {
   expect Device.remove(entries[2]) == :removed and Device.entries == entries[3..]
 }
 
+type Pick = Int where 0 <= it < 4
+type Call = install(Pick) | remove(Pick)
+
+fn entry_for(pick: Pick) -> Entry {
+  Entry { flow: flow_from(pick / 2), outer_port: u16(pick % 2) }
+}
+
+test "the scripted device lists its entries in order, as often as each was installed" (
+  calls: List<Call>,
+) {
+  var expected = List<Entry>()
+  for call in calls {
+    match call {
+      :install(pick) => {
+        expect Device.install(entry_for(pick)) == :installed
+        expected.push(entry_for(pick))
+      }
+      :remove(pick) => {
+        expect Device.remove(entry_for(pick)) == :removed
+        expected.retain(entry => entry != entry_for(pick))
+      }
+    }
+
+    expect Device.entries == expected
+  }
+}
+
 test "a daemon can look back from the scripted device's first time, as from a real clock's" {
   start = Device.now()
   expect start - (start - 5s) == 5s

@@ -1,5 +1,6 @@
 // A user's tests of a full table on the scripted device. Each has to take a few seconds at most.
-import nat { Device, Flow, Protocol, Sweep, Table }
+import nat { Config, Device, Flow, Protocol, Sweep, Table }
+import random
 
 with nat
 
@@ -30,4 +31,16 @@ test "a full table is closed, newest first" {
   var table = Table.new()
   for flow in fill(edit table).reversed() { expect table.close(flow) is not none }
   expect Device.entries.is_empty()
+}
+
+test "a full table is closed in any order, while the closed flows map again" {
+  var table = Table.new(Config { quarantine: 0s }), rng = random.new(1)
+  var flows = fill(edit table)
+  rng.shuffle(edit flows)
+  for flow in flows {
+    expect table.close(flow) is not none
+    table.confirm(table.offer(flow))
+  }
+
+  expect Device.entries.map(entry => entry.flow) == flows
 }
