@@ -164,7 +164,7 @@ test "a failed install leaves nothing on the device" with nat {
   flow = Flow { address: :v4(0x0a00_0002), port: 5353, protocol: :udp }
   Device.script_installs([:refuses, :works])
   expect forward(edit table, flow) fails nat.InstallError.failed
-  expect Device.entries.is_empty()
+  expect Device.entries().is_empty()
 
   forward(edit table, flow)
   Device.advance(5m)
@@ -172,6 +172,8 @@ test "a failed install leaves nothing on the device" with nat {
 }
 ```
 A call can also be scripted as `:loses_request` or `:loses_reply`. `script_removals` does the same for removals, and `latency` makes each install or removal move the clock.
+
+`entries()` lists the device's entries in the order that they were installed, and one that was installed twice is there twice. It sorts them each time, but installs and removals take constant time, so a test can fill and sweep the whole range in a second or two.
 
 ## What's proved
 The table's time is the highest reading that it has had from the device's clock. It reads the clock again for each new flow, sweep, refresh of a mapping, `usage` and `hosts`. A flow is *new* if it has no offer, no mapping and no entry that's waiting for removal. A port is *available* if it's free or has finished its quarantine.

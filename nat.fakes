@@ -13,13 +13,26 @@ const first_time =
   MonotonicTime.distant_past() + (MonotonicTime.distant_future() - MonotonicTime.distant_past()) / 2
 
 pub shared type FakeDevice {
-  // The entries that are on the device, in the order that they were installed.
-  pub readonly entries: List<Entry> = [],
   // How far the clock moves during each call that installs or removes an entry, or tries to.
   pub latency: Duration = 0s,
   time: MonotonicTime = first_time,
+  // For each entry that's on the device, the number of each install that put it there.
+  installed: Map<Entry, List<Int>> = Map(),
+  install_count: Int = 0,
   installs: Deque<Outcome> = Deque(),
   removals: Deque<Outcome> = Deque(),
+}
+
+// Returns the entries that are on the device, in the order that they were installed. One that was
+// installed twice is listed twice.
+pub fn FakeDevice.entries(self) -> List<Entry> {
+  var numbered = List<(Int, Entry)>()
+  for entry, numbers in @installed {
+    for number in numbers { numbered.push((number, entry)) }
+  }
+
+  numbered.sort_by_int(((number, _)) => number)
+  numbered.map(((_, entry)) => entry)
 }
 
 // Moves the device's clock, which otherwise stands still.
@@ -41,7 +54,11 @@ pub FakeDevice is Device {
   fn install(edit self, entry: Entry) -> Device.install {
     @time += @latency
     outcome = @installs.pop_front() else :works
-    if outcome is :works | :loses_reply { @entries.push(entry) }
+    if outcome is :works | :loses_reply {
+      @installed.get_or_insert(entry, []).push(@install_count)
+      @install_count += 1
+    }
+
     match outcome {
       :works => :installed
       :refuses => :failed
@@ -52,7 +69,7 @@ pub FakeDevice is Device {
   fn remove(edit self, entry: Entry) -> Device.remove {
     @time += @latency
     outcome = @removals.pop_front() else :works
-    if outcome is :works | :loses_reply { @entries.retain(other => other != entry) }
+    if outcome is :works | :loses_reply { @installed.swap_remove(entry) }
     match outcome {
       :works => :removed
       :refuses => :failed

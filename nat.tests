@@ -113,12 +113,12 @@ test "a flow is mapped and installed only once it's confirmed" {
   var table = table_of(2)
   offer = table.offer(flow_from(1))
   expect table.outer_port(flow_from(1)) is none and table.inner_flow(:udp, 4000) is none
-  expect Device.entries.is_empty()
+  expect Device.entries().is_empty()
 
   table.confirm(take offer)
   expect table.outer_port(flow_from(1)) == 4000 and table.inner_flow(:udp, 4000) == flow_from(1)
   expect table.inner_flow(:tcp, 4000) is none and table.inner_flow(:udp, 80) is none
-  expect Device.entries == [Entry { flow: flow_from(1), outer_port: 4000 }]
+  expect Device.entries() == [Entry { flow: flow_from(1), outer_port: 4000 }]
   expect table.refusal(flow_from(1)) == :already_mapped(4000)
 }
 
@@ -164,7 +164,7 @@ test "a mapping expires at exactly its protocol's timeout" {
   expect table.expire() == Sweep { expired: 0, unremoved: 0 }
   Device.advance(1us)
   expect table.expire() == Sweep { expired: 1, unremoved: 0 }
-  expect table.refresh(flow_from(1, protocol)) is none and Device.entries.is_empty()
+  expect table.refresh(flow_from(1, protocol)) is none and Device.entries().is_empty()
   expect table.refusal(flow_from(2, protocol)) == :quarantined(10s)
 }
 
@@ -179,7 +179,7 @@ test "traffic either way restarts the timeout, and a lookup doesn't" {
 
   Device.advance(29s)
   expect table.expire().expired == 1
-  expect Device.entries.map(entry => entry.outer_port) == [4000, 4001]
+  expect Device.entries().map(entry => entry.outer_port) == [4000, 4001]
 }
 
 test "traffic saves a mapping that's past its timeout but hasn't been expired" {
@@ -211,7 +211,7 @@ test "a quarantine starts only when the device has removed the entry" {
   Device.latency = 3s
   expect table.expire() == Sweep { expired: 0, unremoved: 0 }
   expect table.refusal(flow_from(4)) == :quarantined(10s)
-  expect Device.entries == [Entry { flow: flow_from(3), outer_port: 4001 }]
+  expect Device.entries() == [Entry { flow: flow_from(3), outer_port: 4001 }]
 }
 
 test "expire clears up after an install that got no answer" {
@@ -219,7 +219,7 @@ test "expire clears up after an install that got no answer" {
   Device.script_installs([each(Outcome.loses_request, :loses_reply)])
   expect table.open(flow_from(1)) fails InstallError.no_answer
   expect table.expire() == Sweep { expired: 0, unremoved: 0 }
-  expect Device.entries.is_empty() and table.refusal(flow_from(1)) == :quarantined(10s)
+  expect Device.entries().is_empty() and table.refusal(flow_from(1)) == :quarantined(10s)
 }
 
 test "a flow whose replies are lost gets one entry, and leaves the other ports alone" {
@@ -230,12 +230,12 @@ test "a flow whose replies are lost gets one entry, and leaves the other ports a
     expect table.refusal(flow_from(1)) == :awaiting_removal(4000)
   }
 
-  expect Device.entries == [Entry { flow: flow_from(1), outer_port: 4000 }]
+  expect Device.entries() == [Entry { flow: flow_from(1), outer_port: 4000 }]
   expect table.open(flow_from(2)) == 4001
 
   expect table.expire() == Sweep { expired: 0, unremoved: 0 }
   expect table.open(flow_from(1)) == 4002
-  expect Device.entries == [
+  expect Device.entries() == [
     Entry { flow: flow_from(2), outer_port: 4001 },
     Entry { flow: flow_from(1), outer_port: 4002 },
   ]
@@ -248,7 +248,7 @@ test "a flow whose removal failed doesn't get a second entry" {
   Device.script_removals([:refuses])
   expect table.expire() == Sweep { expired: 1, unremoved: 1 }
   expect table.open(flow_from(1)) fails Refusal.awaiting_removal(4000)
-  expect Device.entries == [Entry { flow: flow_from(1), outer_port: 4000 }]
+  expect Device.entries() == [Entry { flow: flow_from(1), outer_port: 4000 }]
   expect table.try_offer(flow_from(1, :tcp)) == 4000
 
   expect table.expire() == Sweep { expired: 0, unremoved: 0 }
@@ -334,7 +334,7 @@ test "a full range evicts the mapping that has been idle longest, and rests its 
   _ = table.refresh(flow_from(1))
   Device.advance(1h)
   expect table.refusal(flow_from(4)) == :quarantined(10s)
-  expect Device.entries.map(entry => entry.flow) == [flow_from(1), flow_from(3)]
+  expect Device.entries().map(entry => entry.flow) == [flow_from(1), flow_from(3)]
 
   Device.advance(10s)
   expect table.open(flow_from(4)) == 4001
@@ -350,7 +350,7 @@ test "with no quarantine, the evicted port is offered at once" {
 
   Device.advance(1us)
   expect table.open(flow_from(2)) == 4000
-  expect Device.entries == [Entry { flow: flow_from(2), outer_port: 4000 }]
+  expect Device.entries() == [Entry { flow: flow_from(2), outer_port: 4000 }]
 }
 
 test "of mappings that have been idle equally long, the first to fall quiet goes" {
@@ -390,8 +390,8 @@ test "a sweep that runs out of time leaves its entries for the next one" {
     table.expire()
   })
 
-  expect sweep == Sweep { expired: 2, unremoved: 2 } and Device.entries.size == 2
-  expect table.expire() == Sweep { expired: 0, unremoved: 0 } and Device.entries.is_empty()
+  expect sweep == Sweep { expired: 2, unremoved: 2 } and Device.entries().size == 2
+  expect table.expire() == Sweep { expired: 0, unremoved: 0 } and Device.entries().is_empty()
 }
 
 test "a removal that fails or gets no answer doesn't stop a sweep that has time" {
@@ -406,7 +406,7 @@ test "a removal that fails or gets no answer doesn't stop a sweep that has time"
   }
 
   expect table.expire() == Sweep { expired: 3, unremoved: 2 }
-  expect table.expire() == Sweep { expired: 0, unremoved: 0 } and Device.entries.is_empty()
+  expect table.expire() == Sweep { expired: 0, unremoved: 0 } and Device.entries().is_empty()
 }
 
 test "lost calls and replies neither double up a port nor leak one" {
@@ -416,14 +416,14 @@ test "lost calls and replies neither double up a port nor leak one" {
   simulate(except: [:late_request], () => {
     for host in 1..=6 {
       _ = table.open(flow_from(host)) catch _ { 0 }
-      expect Set.of(Device.entries.map(entry => entry.outer_port)).size == Device.entries.size
+      expect Set.of(Device.entries().map(entry => entry.outer_port)).size == Device.entries().size
       Device.advance(20s)
       if host % 3 == 0 { _ = table.expire() }
     }
   })
 
   Device.advance(30s)
-  expect table.expire().unremoved == 0 and Device.entries.is_empty()
+  expect table.expire().unremoved == 0 and Device.entries().is_empty()
   expect table.open(flow_from(7)) != table.open(flow_from(8))
 }
 
@@ -436,7 +436,7 @@ test "lost calls and replies never let a host have more entries than its limit, 
   simulate(except: [:late_request], () => {
     for port in 1..=6 {
       _ = table.open(Flow { ..flow_from(1), port: u16(port) }) catch _ { 0 }
-      expect Device.entries.size <= table.usage(host, :udp).count() <= 2
+      expect Device.entries().size <= table.usage(host, :udp).count() <= 2
       Device.advance(20s)
       if port % 2 == 0 { _ = table.expire() }
     }
@@ -456,8 +456,8 @@ test "lost calls and replies neither keep a closed mapping alive nor leak its po
     for round in 1..=6 {
       flow = flow_from(round % 2)
       _ = table.open(flow) catch _ { 0 }
-      expect Set.of(Device.entries.map(entry => entry.outer_port)).size == Device.entries.size
-      expect Set.of(Device.entries.map(entry => entry.flow)).size == Device.entries.size
+      expect Set.of(Device.entries().map(entry => entry.outer_port)).size == Device.entries().size
+      expect Set.of(Device.entries().map(entry => entry.flow)).size == Device.entries().size
 
       mapped = table.outer_port(flow)
       expect table.close(flow) == mapped and table.refresh(flow) is none
@@ -465,7 +465,7 @@ test "lost calls and replies neither keep a closed mapping alive nor leak its po
     }
   })
 
-  expect table.expire() == Sweep { expired: 0, unremoved: 0 } and Device.entries.is_empty()
+  expect table.expire() == Sweep { expired: 0, unremoved: 0 } and Device.entries().is_empty()
   expect table.open(flow_from(7)) != table.open(flow_from(8))
 }
 
@@ -475,14 +475,14 @@ test "the scripted device follows its script in order, and then works" {
   Device.script_installs([:loses_reply])
   answers = entries.map(entry => Device.install(entry))
   expect answers == [:failed, :malformed, :malformed, :installed]
-  expect Device.entries == entries[2..]
+  expect Device.entries() == entries[2..]
 
   Device.script_removals([:refuses, :loses_request])
   Device.script_removals([:loses_reply])
-  expect Device.remove(entries[2]) == :failed and Device.entries == entries[2..]
-  expect Device.remove(entries[2]) == :malformed and Device.entries == entries[2..]
-  expect Device.remove(entries[2]) == :malformed and Device.entries == entries[3..]
-  expect Device.remove(entries[2]) == :removed and Device.entries == entries[3..]
+  expect Device.remove(entries[2]) == :failed and Device.entries() == entries[2..]
+  expect Device.remove(entries[2]) == :malformed and Device.entries() == entries[2..]
+  expect Device.remove(entries[2]) == :malformed and Device.entries() == entries[3..]
+  expect Device.remove(entries[2]) == :removed and Device.entries() == entries[3..]
 }
 
 type Pick = Int where 0 <= it < 4
@@ -508,7 +508,7 @@ test "the scripted device lists its entries in order, as often as each was insta
       }
     }
 
-    expect Device.entries == expected
+    expect Device.entries() == expected
   }
 }
 

@@ -29,10 +29,10 @@ test "a flow whose install fails gets another port for its next packet" with nat
   laptop = udp_from(2)
   Device.script_installs([:refuses])
   forward(edit table, laptop)
-  expect Device.entries.is_empty()
+  expect Device.entries().is_empty()
 
   forward(edit table, laptop)
-  expect Device.entries == [Entry { flow: laptop, outer_port: 1025 }]
+  expect Device.entries() == [Entry { flow: laptop, outer_port: 1025 }]
 
   Device.advance(5m)
   expect table.expire().expired == 1

@@ -45,7 +45,7 @@ test "a close ends a mapping that has just had traffic, and traffic doesn't brin
   expect table.refresh(closed) == 4000
 
   expect table.close(closed) == 4000
-  expect removals() == [on(closed, 4000)] and Device.entries.is_empty()
+  expect removals() == [on(closed, 4000)] and Device.entries().is_empty()
   expect table.refresh(closed) is none and table.refresh_inbound(protocol, 4000) is none
   expect table.outer_port(closed) is none and table.inner_flow(protocol, 4000) is none
 }
@@ -68,7 +68,7 @@ test "a close leaves other protocols and other hosts alone" {
 
   expect table.close(a1) == 4000
   expect others.all(other => table.outer_port(other.flow) == other.outer_port)
-  expect Device.entries == others
+  expect Device.entries() == others
 }
 
 test "a closed flow can map again, and be closed again" {
@@ -76,7 +76,7 @@ test "a closed flow can map again, and be closed again" {
   expect open(edit table, a1) == 4000 and open(edit table, a2) == 4001
   expect table.close(a1) == 4000
   expect open(edit table, a1) == 4002
-  expect Device.entries == [on(a2, 4001), on(a1, 4002)]
+  expect Device.entries() == [on(a2, 4001), on(a1, 4002)]
   expect table.close(a1) == 4002
 }
 
@@ -108,9 +108,9 @@ test "a mapping that's past its timeout can still be closed" {
 
 test "a resumed mapping can be closed at once" {
   for entry in [on(a1, 4005), on(b1, 4002)] { _ = Device.install(entry) }
-  var table = Table.resume(eight_ports, Device.entries)
+  var table = Table.resume(eight_ports, Device.entries())
   expect table.close(a1) == 4005
-  expect table.outer_port(b1) == 4002 and Device.entries == [on(b1, 4002)]
+  expect table.outer_port(b1) == 4002 and Device.entries() == [on(b1, 4002)]
 }
 
 test "a closed port rests for a full quarantine from its entry's removal, even for its own flow" {
@@ -136,7 +136,7 @@ test "a late second close doesn't end the mapping that has the port now" {
   expect table.close(a1) == 4000
   expect open(edit table, b1) == 4000
   expect table.close(a1) is none
-  expect table.outer_port(b1) == 4000 and Device.entries == [on(b1, 4000)]
+  expect table.outer_port(b1) == 4000 and Device.entries() == [on(b1, 4000)]
 }
 
 test "a close whose removal doesn't work ends the mapping, and leaves its entry for a sweep" {
@@ -154,7 +154,7 @@ test "a close whose removal doesn't work ends the mapping, and leaves its entry 
   expect table.usage(a, :tcp).awaiting_removal == 1
 
   expect table.expire() == Sweep { expired: 0, unremoved: 1 }
-  expect table.expire() == Sweep { expired: 0, unremoved: 0 } and Device.entries.is_empty()
+  expect table.expire() == Sweep { expired: 0, unremoved: 0 } and Device.entries().is_empty()
   expect open(edit table, a1) fails Refusal.quarantined(2m)
 }
 
@@ -166,8 +166,8 @@ test "a close that runs out of time leaves its entry for a sweep" {
     table.close(a1)
   })
 
-  expect closed == 4000 and table.outer_port(a1) is none and Device.entries == [on(a1, 4000)]
-  expect table.expire() == Sweep { expired: 0, unremoved: 0 } and Device.entries.is_empty()
+  expect closed == 4000 and table.outer_port(a1) is none and Device.entries() == [on(a1, 4000)]
+  expect table.expire() == Sweep { expired: 0, unremoved: 0 } and Device.entries().is_empty()
 }
 
 test "a close leaves an open offer as it is" {
@@ -197,5 +197,5 @@ test "a host with a limit of 1,000 can make a short connection each second for t
     expect table.close(connection) == outer_port
   }
 
-  expect table.usage(a, :tcp).count() == 120 and Device.entries.is_empty()
+  expect table.usage(a, :tcp).count() == 120 and Device.entries().is_empty()
 }

@@ -24,13 +24,13 @@ test "a full table expires" {
   var table = Table.new()
   _ = fill(edit table)
   Device.advance(3h)
-  expect table.expire() == Sweep { expired: 193_536, unremoved: 0 } and Device.entries.is_empty()
+  expect table.expire() == Sweep { expired: 193_536, unremoved: 0 } and Device.entries().is_empty()
 }
 
 test "a full table is closed, newest first" {
   var table = Table.new()
   for flow in fill(edit table).reversed() { expect table.close(flow) is not none }
-  expect Device.entries.is_empty()
+  expect Device.entries().is_empty()
 }
 
 test "a full table is closed in any order, while the closed flows map again" {
@@ -42,5 +42,5 @@ test "a full table is closed in any order, while the closed flows map again" {
     table.confirm(table.offer(flow))
   }
 
-  expect Device.entries.map(entry => entry.flow) == flows
+  expect Device.entries().map(entry => entry.flow) == flows
 }

@@ -265,6 +265,6 @@ test "a host's own limit is for one protocol, and outlasts its ports but not a r
   expect table.usage(a, :udp).limit == 1 and table.hosts(:udp).is_empty()
   expect table.usage(a, :tcp).limit is none and table.usage(b, :udp).limit is none
 
-  table = Table.resume(table.config, Device.entries)
+  table = Table.resume(table.config, Device.entries())
   expect table.usage(a, :udp).limit is none
 }

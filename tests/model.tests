@@ -282,7 +282,7 @@ fn take_step(edit table: Table, edit offers: List<Offer>, edit model: Model, ste
     }
     :restart => {
       while offers.pop() is some(offer) { table.abandon(take offer) }
-      table = Table.resume(table.config, Device.entries)
+      table = Table.resume(table.config, Device.entries())
       model.resume()
     }
     :wait(seconds) => model.move_clock(Int(seconds) * 1s)
@@ -321,7 +321,7 @@ fn expect_agreement(table: Table, model: Model) {
   // The device forwards every live mapping, has nothing that's been forgotten, and never has two
   // entries for a port or a flow.
   live = model.live.map(mapping => mapping.entry)
-  entries = Device.entries
+  entries = Device.entries()
   expect entries == model.installed
   expect live.all(entry => entries.has(entry))
   expect entries.all(entry => live.has(entry) or model.unremoved.has(entry))

@@ -19,7 +19,7 @@ const c = flow_from(4)
 fn on(flow: Flow, outer_port: u16) -> Entry { Entry { flow, outer_port } }
 
 // Makes the table of a daemon that has just started again.
-fn restart(config: Config) -> Table { Table.resume(config, Device.entries) }
+fn restart(config: Config) -> Table { Table.resume(config, Device.entries()) }
 
 // Offers a flow a port and confirms it.
 fn open(edit table: Table, flow: Flow) -> u16 {
@@ -36,7 +36,7 @@ test "a port that was mapped before a restart isn't given to another flow" {
   table = restart(four_ports)
   Device.advance(2m)
   _ = open(edit table, b)
-  expect Device.entries.map(entry => entry.outer_port) == [4000, 4001]
+  expect Device.entries().map(entry => entry.outer_port) == [4000, 4001]
 }
 
 test "a port that was freed just before a restart still rests" {
@@ -147,7 +147,7 @@ fn place_of(entry: Entry) -> (Protocol, u16) { (entry.flow.protocol, entry.outer
 // Handles a packet from inside. A port that it's newly given has to have had a full rest.
 fn forward(edit table: Table, edit last_uses: LastUses, flow: Flow, outcome: Outcome) {
   if table.refresh(flow) is some(outer_port) {
-    expect Device.entries.has(Entry { flow, outer_port })
+    expect Device.entries().has(Entry { flow, outer_port })
     return
   }
 
@@ -167,12 +167,12 @@ fn handle(edit table: Table, edit last_uses: LastUses, event: Event) {
     :packet(host, protocol, outcome) => {
       forward(edit table, edit last_uses, flow_from(host, protocol), outcome)
     }
-    :hang_up(pick, outcome) => if not Device.entries.is_empty() {
-      flow = Device.entries[Int(pick) % Device.entries.size].flow
-      others = Device.entries.filter(entry => entry.flow != flow)
+    :hang_up(pick, outcome) => if not Device.entries().is_empty() {
+      flow = Device.entries()[Int(pick) % Device.entries().size].flow
+      others = Device.entries().filter(entry => entry.flow != flow)
       Device.script_removals([outcome])
       _ = table.close(flow)
-      expect table.outer_port(flow) is none and others.all(entry => Device.entries.has(entry))
+      expect table.outer_port(flow) is none and others.all(entry => Device.entries().has(entry))
     }
     :sweep(outcome) => {
       Device.script_removals([outcome])
@@ -181,7 +181,7 @@ fn handle(edit table: Table, edit last_uses: LastUses, event: Event) {
     :wait(seconds) => Device.advance(seconds * 1s)
   }
 
-  entries = Device.entries
+  entries = Device.entries()
   expect Set.of(entries.map(entry => place_of(entry))).size == entries.size
   expect Set.of(entries.map(entry => entry.flow)).size == entries.size
   for entry in entries { last_uses[place_of(entry)] = Device.now() }
@@ -205,7 +205,7 @@ test "no restart or failed call cuts a connection, doubles an entry or shortens 
   for run in runs {
     for event in run { handle(edit table, edit last_uses, event) }
 
-    live = Device.entries.filter(entry => table.outer_port(entry.flow) == entry.outer_port)
+    live = Device.entries().filter(entry => table.outer_port(entry.flow) == entry.outer_port)
     table = restart(config)
     expect live.all(entry => table.outer_port(entry.flow) == entry.outer_port)
   }
@@ -213,5 +213,5 @@ test "no restart or failed call cuts a connection, doubles an entry or shortens 
   // No entry has been forgotten. The script of removals runs out within this many sweeps.
   Device.advance(1m)
   for _ in 0..=runs.sum(run => run.size) { _ = table.expire() }
-  expect Device.entries.is_empty()
+  expect Device.entries().is_empty()
 }
