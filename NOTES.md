@@ -48,7 +48,7 @@ None.
   Until the entry is gone, it counts as `unremoved`.
 - A close or an eviction whose removal doesn't work has asked the device in vain, as a sweep has.
 - A removal that comes back `canceled` may never have reached the device, so it doesn't count as
-  asking, unless it's the first of a sweep that began in time.
+  asking, unless it's a sweep's first and took at least 1 ms by the device's clock.
 - An untried entry whose removal is a sweep's last, and doesn't work, usually goes first in the next
   sweep, since it may just have lacked time.
 - After a failed install the port goes into quarantine, since a packet has already gone out from it.
@@ -60,7 +60,7 @@ None.
 - If the device's clock goes back, the table's time stands still, for every protocol, at the latest
   time that it has read, until the clock catches up. It reads the clock at the start of `resume`, of
   `expire`, of `usage`, of `hosts` and of a new flow's `offer`, when it records traffic, after any
-  install, and after a removal that worked.
+  install, after a removal that worked, and after a sweep's first if that was canceled.
 - An entry that the old table was still trying to remove becomes a mapping like any other when a
   table resumes with it, even if its flow had been closed.
 - Addresses are compared as they're given, so 10.0.0.2 and ::ffff:10.0.0.2 are different hosts. Each

@@ -11,7 +11,6 @@ import ./internal/charges { count_at, counts_are_exact, held_by, is_wait_below, 
 import ./internal/pool {
   Pool, Rules, State, an_offer_adds_one, does_no_harm, keeps_active_mappings,
 }
-import ./internal/time_limit { has_time }
 
 // Each protocol has the whole range of ports to itself. For ICMP, the port is the query's id.
 pub type Protocol = tcp | udp | icmp
@@ -711,11 +710,13 @@ pub fn Table.expire(edit self) -> Sweep uses Device.now, Device.remove {
     ends_just_the_idle((old self).pool(protocol), judged[Int(protocol)], now)
   }
 
-  var places = @revoked(:tcp) + @revoked(:udp) + @revoked(:icmp)
-  @backlog.arrange(edit places)
+  places = leftovers(@pools, @backlog)
+
+  // Sorting a long backlog takes time, which mustn't look like a removal that hung.
+  if not @backlog.is_empty() { _ = read_clock(edit @now) }
   removed = remove_in_turn(edit @pools, edit @now, places)
+  prove have_only_released(judged, @pools, @now)
   @backlog.record_sweep(places, removed)
-  prove every protocol: Protocol { only_released(judged[Int(protocol)], @pools[Int(protocol)]) }
 
   prove every protocol: Protocol {
     ends_just_the_idle((old self).pool(protocol), @pools[Int(protocol)], now)
@@ -724,24 +725,37 @@ pub fn Table.expire(edit self) -> Sweep uses Device.now, Device.remove {
   Sweep { expired, unremoved: places.size - removed.count(is_removed => is_removed) }
 }
 
-// Returns the ports of a protocol that are waiting for their entries' removal.
-fn Table.revoked(self, protocol: Protocol) -> List<Place> {
+// Returns the ports that are waiting for their entries' removal, in the order for a sweep.
+fn leftovers(pools: [Pool; 3], backlog: Backlog<Place>) -> List<Place> {
+  claim are_distinct(result) and are_the_leftovers(result, pools)
+
+  var places = revoked(pools, :tcp) + revoked(pools, :udp) + revoked(pools, :icmp)
+  if not backlog.is_empty() { backlog.arrange(edit places) }
+  places
+}
+
+fn revoked(pools: [Pool; 3], protocol: Protocol) -> List<Place> {
+  claim are_distinct(result)
   claim every place: Place {
-    result.has(place)
-      == (place.protocol == protocol and @state(protocol, place.outer_port) is :removing(_))
+    result.has(place) == (place.protocol == protocol and is_leftover(place, pools))
   }
 
-  claim are_distinct(result)
-
-  @pools[Int(protocol)].revoked().map(outer_port => Place { protocol, outer_port })
+  pools[Int(protocol)].revoked().map(outer_port => Place { protocol, outer_port })
 }
+
+// A call that's made too late comes back `canceled` at once, and the device never gets it. One that
+// takes this long must have got there. (Asking `tasks` instead would need a grant from every user.)
+const shortest_hang = 1ms
 
 // Tries to remove each revoked port's entry, until the caller is out of time. For each one that the
 // device was asked about, it returns whether the entry went.
 fn remove_in_turn(edit pools: [Pool; 3], edit now: MonotonicTime, places: [Place]) -> List<Bool> {
   proved require every ports in pools { ports.now() <= now }
   proved require are_distinct(places) and are_the_leftovers(places, pools)
-  claim have_only_released(old pools, pools, old now, now) and keeps_device_time(old now, now)
+  claim have_only_released(old pools, pools, now)
+  claim all_wait_for_removals(old pools, pools)
+  claim all_rest_from_removals(pools, old now)
+  claim keeps_device_time(old now, now)
   claim not is_in_time()
     or every protocol: Protocol { has_tried_each_removal(pools[Int(protocol)], protocol) }
   claim before Device.remove(_) { is_in_time() }
@@ -753,10 +767,12 @@ fn remove_in_turn(edit pools: [Pool; 3], edit now: MonotonicTime, places: [Place
   }
 
   var removed = List<Bool>()
-  began_in_time = not places.is_empty() and has_time()
+  start = now
   for at, place in places {
     invariant removed.size == at and is_in_time()
-    invariant have_only_released(old pools, pools, old now, now)
+    invariant have_only_released(old pools, pools, now)
+    invariant all_wait_for_removals(old pools, pools)
+    invariant all_rest_from_removals(pools, old now)
     invariant every i in at..places.size { is_leftover(places[i], pools) }
     invariant every i in 0..at { removed[i] == not is_leftover(places[i], pools) }
     invariant every i in 0..at {
@@ -766,8 +782,8 @@ fn remove_in_turn(edit pools: [Pool; 3], edit now: MonotonicTime, places: [Place
     Place { protocol, outer_port } = place
     answer = remove_entry(edit pools[Int(protocol)], edit now, protocol, outer_port)
     if answer is :canceled {
-      // The device may never have got the call, unless it's the first of a sweep that had time.
-      if at == 0 and began_in_time { removed.push(false) }
+      // A removal that hangs until each sweep is canceled mustn't go first forever.
+      if at == 0 and read_clock(edit now) - start >= shortest_hang { removed.push(false) }
       break
     }
 
@@ -1099,23 +1115,24 @@ spec fn are_distinct(places: [Place]) -> Bool {
   }
 }
 
-// Between these times, ports have only begun to rest, each once the device had removed its entry.
-spec fn have_only_released(
-  before: [Pool; 3],
-  pools: [Pool; 3],
-  start: MonotonicTime,
-  now: MonotonicTime,
-) -> Bool {
-  (every protocol: Protocol {
-    only_released(before[Int(protocol)], pools[Int(protocol)])
-      and waits_for_removals(before[Int(protocol)], pools[Int(protocol)], protocol)
-      and pools[Int(protocol)].now() <= now
-  })
-    and after Device.remove(entry) returned :removed {
-      any Device.now() returned time {
-        rests_from(pools[Int(entry.flow.protocol)], entry.outer_port, max(start, time))
-      }
+spec fn have_only_released(before: [Pool; 3], after: [Pool; 3], now: MonotonicTime) -> Bool {
+  every protocol: Protocol {
+    only_released(before[Int(protocol)], after[Int(protocol)]) and after[Int(protocol)].now() <= now
+  }
+}
+
+spec fn all_wait_for_removals(before: [Pool; 3], after: [Pool; 3]) -> Bool {
+  every protocol: Protocol {
+    waits_for_removals(before[Int(protocol)], after[Int(protocol)], protocol)
+  }
+}
+
+spec fn all_rest_from_removals(pools: [Pool; 3], start: MonotonicTime) -> Bool {
+  after Device.remove(entry) returned :removed {
+    any Device.now() returned time {
+      rests_from(pools[Int(entry.flow.protocol)], entry.outer_port, max(start, time))
     }
+  }
 }
 
 spec fn has_no_leftovers(ports: Pool) -> Bool {

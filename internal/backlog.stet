@@ -26,12 +26,13 @@ pub type Backlog<Item: Key + Plain> {
 
 pub fn Backlog.new() -> Backlog<Item> { Backlog {} }
 
+pub fn Backlog.is_empty(self) -> Bool { @due.is_empty() and @retries.is_empty() }
+
 // Puts all of the waiting entries in the order for a sweep. Untried ones that are in the same round
 // keep their order.
 pub fn Backlog.arrange(self, edit waiting: [Item]) {
   claim is_permutation(waiting, old waiting)
 
-  if @due.is_empty() and @retries.is_empty() { return }
   waiting.sort_by_int(item => @rank(item))
 }
 

@@ -1,0 +1,23 @@
+#!/bin/sh
+# Runs README.md's first example and its tests in a user's project, where the package has no grants.
+# A restricted folder stands in for `stet add`, which takes minutes.
+set -eu
+
+package=$PWD
+project=$(mktemp -d)
+trap 'rm -rf "$project"' EXIT
+
+examples() {
+  awk -v heading="$1" -f "$package/test/examples.awk" "$package/README.md" | sed 's#acme/nat#nat#'
+}
+
+mkdir -p "$project/src" "$project/nat/internal"
+cp nat.stet nat.fakes "$project/nat"
+cp internal/*.stet "$project/nat/internal"
+printf '%s\nfolder nat restricted\n' "$(cat package.stet)" >"$project/package.stet"
+
+cd "$project"
+examples '## Using it' >src/main.stet
+examples '## Testing your daemon' >src/main.tests
+stet test --thorough
+stet run src/main.stet | grep 'tun0: forward port 1024 to 10.0.0.2'
