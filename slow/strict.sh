@@ -16,3 +16,42 @@ cp "$package/package.stet" .
 
 stet add "$package" acme/nat
 stet prove
+
+# No call may leave its caller a guard, whatever it's given. `stet prove` tries every pub function.
+cat >src/main.stet <<'END'
+must only panic explicitly
+
+import addr { Addr }
+import acme/nat { Config, Entry, Flow, Offer, Protocol, Table }
+
+pub fn start(config: Config, entries: [Entry]) -> Table {
+  if entries.is_empty() { Table.new(config) } else { Table.resume(config, entries) }
+}
+
+pub fn ask(edit table: Table, flow: Flow) -> Offer { table.offer(flow) }
+
+pub fn holds(table: Table, offer: Offer) -> Bool { table.has_offer(offer) }
+
+pub fn confirm(edit table: Table, take offer: Offer) { table.confirm(take offer) }
+
+pub fn abandon(edit table: Table, take offer: Offer) { table.abandon(take offer) }
+
+pub fn serve(edit table: Table, flow: Flow, protocol: Protocol, port: u16) {
+  _ = (table.outer_port(flow), table.inner_flow(protocol, port))
+  _ = table.refresh(flow)
+  _ = table.refresh_inbound(protocol, port)
+  _ = table.close(flow)
+  _ = table.expire()
+}
+
+pub fn manage(edit table: Table, host: Addr, protocol: Protocol, limit: u16) {
+  _ = (table.config.timeout(protocol), table.config.limit(protocol))
+  table.set_limit(host, protocol, limit)
+  table.clear_limit(host, protocol)
+  _ = table.usage(host, protocol).count()
+  _ = table.hosts(protocol)
+}
+
+fn main() {}
+END
+stet prove
