@@ -232,6 +232,6 @@ The table's time is the highest reading that it has had from the device's clock.
 - The defaults and the scripted device.
 - That code which drops, reuses, forges or edits an `Offer`, or copies a `Table`, doesn't compile.
 
-The tests compare the table with a slow model, on a device that's slow, fails, loses calls and has a clock that goes back, and with closes, restarts and changing limits. Another test watches the device from outside, across several restarts. A script takes every port of every protocol through the built package, resumes with them all and closes them. A second takes millions of hosts through it, under a memory limit. The speed and memory above are only measured.
+The tests compare the table with a slow model, on a device that's slow, fails, loses calls and has a clock that goes back, and with closes, restarts and changing limits. Another test watches the device from outside, across several restarts. A script takes every port of every protocol through the built package, resumes with them all and closes them. A second takes millions of hosts through it, under a memory limit. test/readme.sh runs this page's first example and its tests with no grants, and slow/strict.sh, which is run by hand, proves that example in a program that allows only explicit panics. The speed and memory above are only measured.
 
-**Checked at run time.** Confirming or abandoning another table's offer panics, unless this table is holding the same port for the same flow. `has_offer` lets you ask first.
+**Checked at run time.** Confirming or abandoning another table's offer panics, unless this table is holding the same port for the same flow. `has_offer` lets you ask first. That panic is explicit, so a program that says `must only panic explicitly` can use the first example as it's shown, and isn't warned if it mixes up two tables.

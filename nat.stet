@@ -522,12 +522,12 @@ pub fn Table.offer(edit self, flow: Flow) -> Offer fails Refusal uses Device.now
 }
 
 // Installs the flow's entry on the device, and starts its timeout. Call it once the first packet
-// has gone out.
+// has gone out. It panics unless `has_offer` is true.
 pub fn Table.confirm(edit self, take offer: Offer) fails InstallError
     uses Device.now, Device.install {
-  require @has_offer(offer)
   spec entry = Entry { flow: old offer.flow, outer_port: old offer.outer_port }
 
+  claim before Device.install(_) { (old self).has_offer(old offer) }
   claim Device.install.calls.size == 1 and Device.install(entry) called
   claim succeeds == Device.install returned :installed
   claim (fails :failed) == Device.install returned :failed
@@ -544,6 +544,7 @@ pub fn Table.confirm(edit self, take offer: Offer) fails InstallError
   claim after Device.install(_) returned _ { Device.now called }
   claim @only_changed_at(old self, entry.flow.protocol, entry.outer_port)
 
+  @check_offer(offer)
   Offer { flow, outer_port } = take offer
   edit ports = @pools[Int(flow.protocol)]
   answer = Device.install(Entry { flow, outer_port })
@@ -566,9 +567,10 @@ pub fn Table.confirm(edit self, take offer: Offer) fails InstallError
   }
 }
 
-// Frees an offered port at once, so only call this if no packet went out from it.
+// Frees an offered port at once, so only call this if no packet went out from it. It panics unless
+// `has_offer` is true.
 pub fn Table.abandon(edit self, take offer: Offer) uses nothing {
-  require @has_offer(offer)
+  claim (old self).has_offer(old offer)
   claim @state(old offer.flow.protocol, old offer.outer_port) == :free
   claim @only_changed_at(old self, old offer.flow.protocol, old offer.outer_port)
   claim every port: u16 {
@@ -577,8 +579,15 @@ pub fn Table.abandon(edit self, take offer: Offer) uses nothing {
         == (old self).pool(old offer.flow.protocol).last_host(port)
   }
 
+  @check_offer(offer)
   Offer { flow, outer_port } = take offer
   @pools[Int(flow.protocol)].abandon(outer_port)
+}
+
+// This isn't a `require`, since Stet can't discharge one in a user's program from `offer`'s claim.
+// A program that allows only explicit panics would have to test every offer itself.
+fn Table.check_offer(self, offer: Offer) {
+  if not @has_offer(offer) { panic("the offer is from another table") }
 }
 
 // Whether this table is holding the offer's port for its flow. That's true of each offer it made.
