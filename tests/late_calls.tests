@@ -1,0 +1,73 @@
+// A device whose unanswered calls take effect as late as its rules allow.
+import nat { Config, Device, Entry, Flow, Sweep, Table }
+
+type Change = install | remove
+
+data Call { change: Change, entry: Entry }
+
+type LateDevice {
+  time: MonotonicTime = MonotonicTime.distant_past(),
+  entries: Set<Entry> = Set(),
+  is_answering: Bool = true,
+  unanswered: List<Call> = [],  // These haven't taken effect yet.
+}
+
+fn LateDevice.apply(edit self, call: Call) {
+  match call.change {
+    :install => @entries.add(call.entry)
+    :remove => @entries.swap_remove(call.entry)
+  }
+}
+
+// Lets the chosen unanswered calls take effect.
+fn LateDevice.land(edit self, is_chosen: fn(Call) -> Bool) {
+  for call in @unanswered.filter(is_chosen) { @apply(call) }
+  @unanswered.retain(call => not is_chosen(call))
+}
+
+// Carries out a call now, or else leaves it unanswered and returns false.
+fn LateDevice.receive(edit self, call: Call) -> Bool {
+  if @is_answering { @apply(call) } else { @unanswered.push(call) }
+  @is_answering
+}
+
+LateDevice is Device {
+  fn now(self) -> MonotonicTime { @time }
+
+  fn install(edit self, entry: Entry) -> Device.install {
+    if @receive(Call { change: :install, entry }) { :installed } else { :malformed }
+  }
+
+  fn remove(edit self, entry: Entry) -> Device.remove {
+    // This is the device's rule: an unanswered install mustn't land after `removed`.
+    if @is_answering { @land(call => call == Call { change: :install, entry }) }
+    if @receive(Call { change: :remove, entry }) { :removed } else { :malformed }
+  }
+}
+
+with Device = LateDevice {}
+
+// A flow from the inside host 10.0.0.`host`.
+fn flow_from(host: Int) -> Flow {
+  Flow { address: :v4(0x0a00_0000 + u32(host)), port: 5000, protocol: :udp }
+}
+
+test "a removal that got no answer doesn't take the entry of the flow's next mapping" {
+  flow = flow_from(2)
+  var table = Table.new(Config { first_port: 4000, last_port: 4000 })
+  table.confirm(table.offer(flow))
+  Device.is_answering = false
+  expect table.close(flow) == 4000
+  Device.is_answering = true
+  expect table.expire() == Sweep { expired: 0, unremoved: 0 }
+
+  Device.time += 2m
+  table.confirm(table.offer(flow))
+  Device.land(_ => true)
+  for _ in 0..600 {
+    Device.time += 1m
+    expect table.refresh(flow) == 4000 and table.expire() == Sweep { expired: 0, unremoved: 0 }
+  }
+
+  expect Device.entries.has(Entry { flow, outer_port: 4000 })
+}
