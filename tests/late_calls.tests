@@ -1,5 +1,6 @@
 // A device whose unanswered calls take effect as late as its rules allow.
 import nat { Config, Device, Entry, Flow, Sweep, Table }
+import random
 
 type Change = install | remove
 
@@ -70,4 +71,45 @@ test "a removal that got no answer doesn't take the entry of the flow's next map
   }
 
   expect Device.entries.has(Entry { flow, outer_port: 4000 })
+}
+
+test "whenever unanswered calls land, a mapping keeps its entry and none is doubled or left" (
+  seed: u64,
+) {
+  var rng = random.new(seed)
+  var table = Table.new(Config { first_port: 4000, last_port: 4001, quarantine: rng.below(2) * 2m })
+  flows = List.filled_by(3, host => flow_from(host))
+  for _ in 0..100 {
+    flow = flows[rng.below(flows.size)]
+    Device.is_answering = rng.below(3) > 0
+    match rng.below(6) {
+      0..=1 => table.confirm(table.offer(flow)) catch _ {}
+      2 => _ = table.close(flow)
+      3 => _ = table.expire()
+      4 => Device.time += rng.below(6) * 1m
+      else => {
+        call = Call {
+          change: Change.all[rng.below(2)],
+          entry: Entry { flow, outer_port: u16(4000 + rng.below(2)) },
+        }
+
+        Device.land(other => other == call)
+      }
+    }
+
+    entries = Device.entries.keys()
+    expect Set.of(entries.map(entry => entry.outer_port)).size == entries.size
+    expect Set.of(entries.map(entry => entry.flow)).size == entries.size
+    for each_flow in flows {
+      if table.outer_port(each_flow) is some(outer_port) {
+        expect entries.has(Entry { flow: each_flow, outer_port })
+      }
+    }
+  }
+
+  Device.is_answering = true
+  Device.time += 5m
+  expect table.expire().unremoved == 0
+  Device.land(_ => true)
+  expect Device.entries.is_empty()
 }
