@@ -30,6 +30,9 @@ None.
 17. A sweep that runs out of time still returns, wherever it runs, and loses track of no entry.
 18. However many entries the device has been asked in vain to remove, they hold up one that it hasn't
     been asked about for at most ten sweeps. Each that can be removed still is in the end.
+19. On a device that keeps its rules, a mapping keeps its entry until it ends. One of those is that
+    once a removal is answered `removed`, no earlier install or removal of that entry may still take
+    effect.
 
 ## Other rules
 - Each protocol has the whole range to itself, so a request never evicts another protocol's mapping.

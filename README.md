@@ -67,7 +67,7 @@ When no port is available, `offer` evicts the protocol's longest idle mapping, i
 
 If an install gets no answer, or a removal doesn't work, the flow has no mapping but the device may still have its entry. The flow is then refused with `:awaiting_removal(port)`, which changes nothing, until `expire` gets that entry removed. After an install that `failed`, it can ask again at once.
 
-Your device may answer `failed` to an install only if the entry certainly isn't there. It has to answer `removed` for an entry that's already gone, and mustn't let an unanswered install land after that.
+Your device may answer `failed` to an install only if the entry certainly isn't there. It has to answer `removed` for an entry that's already gone. **Once a removal is answered `removed`, no earlier install or removal of that entry may still take effect.** The table can't see that happen, and would be left with an entry that it doesn't know of, or a mapping that has none.
 
 The table can't handle packets while it waits for the device, so give a sweep a time limit, as in `tasks.limit_waits(1s, () => table.expire())`. However late it is, it ends every idle mapping and returns. The entries that it has no time for are counted as `unremoved`, and left for later sweeps. While there's time, a removal that fails or gets no answer doesn't stop it.
 
@@ -175,6 +175,27 @@ A call can also be scripted as `:loses_request` or `:loses_reply`. `script_remov
 
 `entries()` lists the device's entries in the order that they were installed, and one that was installed twice is there twice. It sorts them each time, but installs and removals take constant time, so a test can fill and sweep the whole range in a second or two.
 
+To test with calls that are lost or slow, use `simulate`, and **leave out late requests.** They can take effect after a removal has been answered, which breaks the device's rule, so they fail even a correct daemon.
+```stet
+test "a mapping has its entry, whichever calls are lost" with nat {
+  var table = Table.new()
+  flow = Flow { address: :v4(0x0a00_0002), port: 5353, protocol: :udp }
+  simulate(except: [:late_request], () => {
+    for _ in 0..3 {
+      forward(edit table, flow) catch _ {}
+      if table.outer_port(flow) is some(outer_port) {
+        expect Device.entries() == [Entry { flow, outer_port }]
+      }
+
+      Device.advance(5m)
+      _ = table.expire()
+    }
+  })
+
+  expect table.expire().unremoved == 0 and Device.entries().is_empty()
+}
+```
+
 ## What's proved
 The table's time is the highest reading that it has had from the device's clock. It reads the clock again for each new flow, sweep, refresh of a mapping, `usage` and `hosts`. A flow is *new* if it has no offer, no mapping and no entry that's waiting for removal. A port is *available* if it's free or has finished its quarantine.
 
@@ -229,6 +250,7 @@ The table's time is the highest reading that it has had from the device's clock.
 - That `expire` tries each entry just once, and the exact counts in a `Sweep`, including that `expired` leaves out closed mappings.
 - That sweeps with a time limit get to every entry in the end, and that failed removals hold up an untried one for at most ten sweeps.
 - That a sweep which runs far over its limit returns, in an isolated task or a cleanup.
+- That on a device which keeps its rules, a mapping keeps its entry until it ends, however late unanswered calls take effect.
 - The defaults and the scripted device.
 - That code which drops, reuses, forges or edits an `Offer`, or copies a `Table`, doesn't compile.
 

@@ -29,8 +29,9 @@ pub port Device {
   // Only answer `failed` if the entry certainly isn't on the device.
   install(entry: Entry) within forever -> installed | failed
 
-  // Remove the entry that matches in both flow and port. If there's none, answer `removed` too. An
-  // install that got no answer mustn't take effect after this.
+  // Remove the entry that matches in both flow and port. If there's none, answer `removed` too.
+  // Once a removal is answered `removed`, no earlier install or removal of that entry may still
+  // take effect.
   remove(entry: Entry) within forever -> removed | failed
 }
 

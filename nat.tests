@@ -412,7 +412,7 @@ test "a removal that fails or gets no answer doesn't stop a sweep that has time"
 test "lost calls and replies neither double up a port nor leak one" {
   var table = table_of(2, quarantine: 0s)
 
-  // No table could notice an install that lands after its own removal, so `Device` forbids that.
+  // No table could notice a call that lands after its entry's removal, so `Device` forbids that.
   simulate(except: [:late_request], () => {
     for host in 1..=6 {
       _ = table.open(flow_from(host)) catch _ { 0 }
@@ -432,7 +432,7 @@ test "lost calls and replies never let a host have more entries than its limit, 
   host = flow_from(1).address
   table.set_limit(host, :udp, 2)
 
-  // As above, `Device` forbids an install that lands after its own removal.
+  // As above, `Device` forbids a call that lands after its entry's removal.
   simulate(except: [:late_request], () => {
     for port in 1..=6 {
       _ = table.open(Flow { ..flow_from(1), port: u16(port) }) catch _ { 0 }
@@ -451,7 +451,7 @@ test "lost calls and replies never let a host have more entries than its limit, 
 test "lost calls and replies neither keep a closed mapping alive nor leak its port" {
   var table = table_of(2, quarantine: 0s)
 
-  // As above, `Device` forbids an install that lands after its own removal.
+  // As above, `Device` forbids a call that lands after its entry's removal.
   simulate(except: [:late_request], () => {
     for round in 1..=6 {
       flow = flow_from(round % 2)

@@ -40,8 +40,8 @@ LateDevice is Device {
   }
 
   fn remove(edit self, entry: Entry) -> Device.remove {
-    // This is the device's rule: an unanswered install mustn't land after `removed`.
-    if @is_answering { @land(call => call == Call { change: :install, entry }) }
+    // This is the device's rule: no earlier call for the entry may land after `removed`.
+    if @is_answering { @land(call => call.entry == entry) }
     if @receive(Call { change: :remove, entry }) { :removed } else { :malformed }
   }
 }
