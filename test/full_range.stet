@@ -1,11 +1,13 @@
 // Takes every port of every protocol through a mapping, traffic, eviction, reuse and expiry, then
-// resumes with them all and closes them, and prints how long each stage took.
+// resumes with them all and closes them, and prints how long each stage took. Last, it sweeps them
+// all with no time, and with a device that refuses.
 import nat { Config, Device, Entry, Flow, Protocol, Refusal, Table }
+import tasks
 
 const port_count = 65_535
 const flow_count = 3 * port_count
 
-type CountingDevice { time: MonotonicTime, entries: Int = 0 }
+type CountingDevice { time: MonotonicTime, entries: Int = 0, refuses_removals: Bool = false }
 
 CountingDevice is Device {
   fn now(self) -> MonotonicTime { @time }
@@ -16,6 +18,7 @@ CountingDevice is Device {
   }
 
   fn remove(edit self, _entry: Entry) -> Device.remove {
+    if @refuses_removals { return :failed }
     @entries -= 1
     :removed
   }
@@ -82,6 +85,7 @@ fn main() {
   if sweep.expired != flow_count or device.entries != 0 { fail Wrong { stage: "expire" } }
 
   with Device = edit device { resume_every_port(table.config) }
+  tasks.isolated(leave_every_entry)
 }
 
 fn resume_every_port(config: Config) {
@@ -112,4 +116,30 @@ fn close_every_port(edit table: Table, entries: [Entry]) {
   }
 
   if Clock.monotonic() - start >= 2s or device.entries != 0 { fail Wrong { stage: "close" } }
+}
+
+// This runs in an isolated task, which would be stopped if a late sweep went on waiting.
+fn leave_every_entry() {
+  var table = Table.new(Config { first_port: 1 })
+  var device = CountingDevice { time: Clock.monotonic(), refuses_removals: true }
+  with Device = edit device {
+    for n in 0..flow_count { _ = open(edit table, nth_flow(n)) }
+  }
+
+  device.time += 3h
+  with Device = edit device {
+    as_cleanup(() => tasks.limit_waits(0s, () => run_sweep("late sweep", edit table, flow_count)))
+    run_sweep("refused sweep", edit table, flow_count)
+    run_sweep("refused retries", edit table, flow_count)
+  }
+
+  device.refuses_removals = false
+  with Device = edit device { run_sweep("retries", edit table, 0) }
+  if device.entries != 0 { fail Wrong { stage: "retries" } }
+}
+
+fn run_sweep(name: Str, edit table: Table, unremoved: Int) {
+  start = Clock.monotonic()
+  if table.expire().unremoved != unremoved { fail Wrong { stage: name } }
+  Console.print("{name}: {Clock.monotonic() - start} in all")
 }
