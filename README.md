@@ -73,7 +73,7 @@ The table can't handle packets while it waits for the device, so give a sweep a 
 
 **A time limit can't cut short a device that blocks,** as a write to a stalled pipe or a stuck disk does. The sweep, and the table, wait until that call returns.
 
-However many entries the device has been asked in vain to remove, **they hold up one that it hasn't been asked about for at most ten sweeps.** They're still retried, and each that can be removed is in the end, though that takes longer when many hang or new entries keep the sweeps busy. Nobody can know which untried removals will hang, so those can still delay one another: if 100 that hang expire together, an entry that's behind them waits about 100 sweeps.
+However many entries the device has been asked in vain to remove, **they hold up one that it hasn't been asked about for at most ten sweeps.** They're still retried, and each that can be removed is in the end, though that takes longer when many hang or new entries keep the sweeps busy. Nobody can know which untried removals will hang, so those can still delay one another: if 100 that hang expire together, an entry that's behind them waits about 100 sweeps. If you cancel a call instead of giving it a time limit, the table can't always tell that the device was asked, so that entry may still count as untried.
 
 Each call takes constant time on average, apart from `new`, `resume` and `expire`, whose work grows with the range and with the entries to take over or remove, and `hosts`, which sorts its list. With all 196,605 ports mapped, a table takes about 17 MB, a refresh about 0.3 µs and `resume` about 60 ms. If every port has a different host it takes about 48 MB, or 57 MB while they all rest. A host is forgotten once it has no ports and no limit of its own, and its room is used again.
 
@@ -239,7 +239,7 @@ The table's time is the highest reading that it has had from the device's clock.
 - They take the device's word for the time. So one reading that's far ahead can end mappings that are in use, and cut quarantines short.
 - They take the device's word for its entries, and yours for the list that you resume with. They know only the traffic that you report.
 - They're about one table, and not what carries over to the next. If a close's removal fails and you restart before a sweep has removed the entry, `resume` makes it a mapping again.
-- A call that's made after your time limit still counts as "asking the device", though the device never gets it.
+- A call that's made after your time limit still counts as "asking the device", though the device may never get it.
 - They don't cover a call that's cut off, as by a panic in your device.
 - The proofs and the code both read a port's state through one small function, `Pool.state`, which is only tested.
 
