@@ -53,6 +53,22 @@ test "a config that makes no sense is refused" {
   expect Table.new(Config { icmp_timeout: 0s }) fails :timeout_not_positive(:icmp)
 }
 
+test "a config with several faults is refused for its range, then its quarantine, then a timeout" {
+  var config = Config {
+    first_port: 9,
+    last_port: 8,
+    udp_timeout: 0s,
+    icmp_timeout: 0s,
+    quarantine: -1s,
+  }
+
+  expect Table.new(config) fails :empty_range
+  config.last_port = 9
+  expect Table.new(config) fails :negative_quarantine
+  config.quarantine = 0s
+  expect Table.new(config) fails :timeout_not_positive(:udp)
+}
+
 test "the defaults are the ones in README.md" {
   expect Table.new().config == Config {
     first_port: 1024,
@@ -166,6 +182,14 @@ test "a mapping expires at exactly its protocol's timeout" {
   expect table.expire() == Sweep { expired: 1, unremoved: 0 }
   expect table.refresh(flow_from(1, protocol)) is none and Device.entries().is_empty()
   expect table.refusal(flow_from(2, protocol)) == :quarantined(10s)
+}
+
+test "a sweep removes TCP's entries first, then UDP's and then ICMP's" {
+  var table = Table.new()
+  for protocol in [Protocol.icmp, :udp, :tcp] { _ = table.open(flow_from(1, protocol)) }
+  Device.advance(3h)
+  expect table.expire() == Sweep { expired: 3, unremoved: 0 }
+  expect Device.remove.calls.map(call => call.args.entry.flow.protocol) == [:tcp, :udp, :icmp]
 }
 
 test "traffic either way restarts the timeout, and a lookup doesn't" {
@@ -381,6 +405,56 @@ test "an entry that won't come off the device doesn't block the next eviction" {
   expect table.open(flow_from(3)) == 4001
 }
 
+// Host 1's mapping on port 4000 is idle, and port 4001 has one more second to rest.
+fn table_with_an_idle_port_and_a_resting_one() -> Table {
+  var table = Table.new(Config { first_port: 4000, last_port: 4001 })
+  expect table.open(flow_from(1)) == 4000 and table.open(flow_from(2)) == 4001
+  Device.advance(5m)
+  expect table.close(flow_from(2)) == 4001
+  Device.advance(119s)
+  table
+}
+
+test "a port that finishes resting during an eviction is offered" {
+  var table = table_with_an_idle_port_and_a_resting_one()
+  Device.latency = 2s
+  expect table.try_offer(flow_from(3)) == 4001
+  expect table.outer_port(flow_from(1)) is none
+}
+
+test "a request whose eviction fails is refused, though a port finished resting meanwhile" {
+  var table = table_with_an_idle_port_and_a_resting_one()
+  Device.latency = 2s
+  Device.script_removals([:refuses])
+  expect table.refusal(flow_from(3)) == :eviction_failed
+
+  earlier_removals = Device.remove.calls.size
+  expect table.try_offer(flow_from(3)) == 4001 and Device.remove.calls.size == earlier_removals
+  expect table.outer_port(flow_from(1)) is none
+}
+
+test "an eviction that has no time ends the mapping, and leaves its entry for a sweep" {
+  var table = Table.new(Config { first_port: 4000, last_port: 4000, quarantine: 0s })
+  expect table.open(flow_from(1)) == 4000
+  Device.advance(5m)
+  expect tasks.limit_waits(0s, () => table.refusal(flow_from(2))) == :eviction_failed
+  expect Device.entries() == [Entry { flow: flow_from(1), outer_port: 4000 }]
+  expect table.refusal(flow_from(1)) == :awaiting_removal(4000)
+
+  expect table.expire() == Sweep { expired: 0, unremoved: 0 }
+  expect table.open(flow_from(2)) == 4000
+}
+
+test "a time limit ignores the scripted latency" {
+  var table = Table.new()
+  for host in 1..=10 { _ = table.open(flow_from(host)) }
+  Device.advance(5m)
+  Device.latency = 10s
+  start = Device.now()
+  expect tasks.limit_waits(1s, () => table.expire()) == Sweep { expired: 10, unremoved: 0 }
+  expect Device.now() - start == 100s
+}
+
 test "a sweep that runs out of time leaves its entries for the next one" {
   var table = table_of(2)
   for host in 1..=2 { _ = table.open(flow_from(host)) }
@@ -530,12 +604,15 @@ test "the scripted clock moves by just what it's told, either way" (moves: [i32;
 
 test "failures say what went wrong" {
   expect "{ConfigError.timeout_not_positive(:udp)}" == "udp_timeout has to be more than 0"
+  expect "{Refusal.already_mapped(4000)}" == "the flow is already mapped to port 4000"
   expect "{Refusal.quarantined(1.5s)}" == "no outer port leaves quarantine for another 1.5s"
   expect "{Refusal.awaiting_removal(80)}" == "the flow's old entry on port 80 isn't removed yet"
   expect "{Refusal.at_limit(2, none)}" == "the host has reached its limit of 2"
   expect "{Refusal.at_limit(2, 5s)}" == "the host has reached its limit of 2 for another 5s"
   expect "{InstallError.failed}" == "the device couldn't install the entry"
+  expect "{InstallError.no_answer}" == "the device didn't say whether it installed the entry"
 
   entry = Entry { flow: flow_from(1), outer_port: 80 }
+  expect "{ResumeError.out_of_range(entry)}" == "the entry on udp port 80 is outside the range"
   expect "{ResumeError.shared_port(entry)}" == "an earlier entry is on udp port 80 too"
 }
