@@ -1,12 +1,10 @@
 import sim
 import tasks
+import ./tests/helpers {
+  expect_no_clashes, flow_at, flow_from, host_at, on, open, refusal, try_offer,
+}
 
 with nat
-
-// A flow from the inside host 10.0.0.`host`.
-fn flow_from(host: Int, protocol: Protocol = :udp) -> Flow {
-  Flow { address: :v4(0x0a00_0000 + u32(host)), port: 5000, protocol }
-}
 
 const four_ports = Config { first_port: 4000, last_port: 4003 }
 
@@ -20,28 +18,6 @@ fn table_of(ports: u16, quarantine: Duration = 10s) -> Table {
     icmp_timeout: 5s,
     quarantine,
   })
-}
-
-// Returns the port that a flow is offered, and abandons it.
-fn Table.try_offer(edit self, flow: Flow) -> u16 {
-  offer = @offer(flow)
-  outer_port = offer.outer_port
-  @abandon(take offer)
-  outer_port
-}
-
-// Offers a flow a port and confirms it.
-fn Table.open(edit self, flow: Flow) -> u16 {
-  offer = @offer(flow)
-  outer_port = offer.outer_port
-  @confirm(take offer)
-  outer_port
-}
-
-// Returns why a flow is refused, or none if it isn't.
-fn Table.refusal(edit self, flow: Flow) -> Refusal? {
-  _ = @try_offer(flow) catch refusal { return refusal }
-  none
 }
 
 test "a config that makes no sense is refused" {
@@ -90,17 +66,17 @@ test "an open offer holds its port, for its protocol only" {
 
   Device.advance(24h)
   expect table.expire() == Sweep { expired: 0, unremoved: 0 }
-  expect table.refusal(flow_from(1)) == :already_offered
-  expect table.refusal(flow_from(2)) == :full
-  expect table.refusal(flow_from(1, :tcp)) is none
+  expect refusal(edit table, flow_from(1)) == :already_offered
+  expect refusal(edit table, flow_from(2)) == :full
+  expect refusal(edit table, flow_from(1, :tcp)) is none
   table.abandon(take offer)
 }
 
 test "an abandoned port is free at once, and never reaches the device" {
   var table = table_of(1)
-  expect table.try_offer(flow_from(1)) == 4000
-  expect table.try_offer(flow_from(2)) == 4000
-  expect table.try_offer(flow_from(1)) == 4000
+  expect try_offer(edit table, flow_from(1)) == 4000
+  expect try_offer(edit table, flow_from(2)) == 4000
+  expect try_offer(edit table, flow_from(1)) == 4000
   expect Device.install never called
 }
 
@@ -117,12 +93,12 @@ test "finishing another table's offer panics, and doesn't reach the device" {
   sim.allow_panics(1)
   expect tasks.isolated(() => {
     var table = table_of(1), other = table_of(1)
-    if is_port_held { _ = other.open(flow_from(2)) }
+    if is_port_held { _ = open(edit other, flow_from(2)) }
     offer = table.offer(flow_from(1))
     if confirms { other.confirm(take offer) } else { other.abandon(take offer) }
   }) fails tasks.StopReport { reason: :panic, .. }
 
-  expect Device.install(Entry { flow: flow_from(1), outer_port: 4000 }) never called
+  expect Device.install(on(flow_from(1), 4000)) never called
 }
 
 test "a flow is mapped and installed only once it's confirmed" {
@@ -134,59 +110,59 @@ test "a flow is mapped and installed only once it's confirmed" {
   table.confirm(take offer)
   expect table.outer_port(flow_from(1)) == 4000 and table.inner_flow(:udp, 4000) == flow_from(1)
   expect table.inner_flow(:tcp, 4000) is none and table.inner_flow(:udp, 80) is none
-  expect Device.entries() == [Entry { flow: flow_from(1), outer_port: 4000 }]
-  expect table.refusal(flow_from(1)) == :already_mapped(4000)
+  expect Device.entries() == [on(flow_from(1), 4000)]
+  expect refusal(edit table, flow_from(1)) == :already_mapped(4000)
 }
 
 test "flows that differ in any part get their own mappings" {
   var table = table_of(4)
-  expect table.open(flow_from(1)) == 4000
-  expect table.open(Flow { ..flow_from(1), port: 5001 }) == 4001
-  expect table.open(Flow { ..flow_from(1), address: :v6(0xfd00 << 32, 1) }) == 4002
-  expect table.open(Flow { ..flow_from(1), address: :v6(0, 0xffff_0a00_0001) }) == 4003
-  expect table.open(flow_from(1, :icmp)) == 4000
+  expect open(edit table, flow_from(1)) == 4000
+  expect open(edit table, Flow { ..flow_from(1), port: 5001 }) == 4001
+  expect open(edit table, Flow { ..flow_from(1), address: :v6(0xfd00 << 32, 1) }) == 4002
+  expect open(edit table, Flow { ..flow_from(1), address: :v6(0, 0xffff_0a00_0001) }) == 4003
+  expect open(edit table, flow_from(1, :icmp)) == 4000
 }
 
 test "a failed install rests its port for the full quarantine, from when it failed" {
   var table = table_of(1)
   Device.latency = 3s
   Device.script_installs([:refuses])
-  expect table.open(flow_from(1)) fails InstallError.failed
+  expect open(edit table, flow_from(1)) fails InstallError.failed
   expect table.outer_port(flow_from(1)) is none
-  expect table.refusal(flow_from(1)) == :quarantined(10s)
+  expect refusal(edit table, flow_from(1)) == :quarantined(10s)
 
   Device.advance(10s - 1us)
-  expect table.refusal(flow_from(2)) == :quarantined(1us)
+  expect refusal(edit table, flow_from(2)) == :quarantined(1us)
   Device.advance(1us)
-  expect table.open(flow_from(2)) == 4000
+  expect open(edit table, flow_from(2)) == 4000
 }
 
 test "an install with no answer keeps its port from everyone" {
   var table = table_of(1)
   Device.install.answer_next(each(:timed_out, :canceled, :malformed))
-  expect table.open(flow_from(1)) fails InstallError.no_answer
+  expect open(edit table, flow_from(1)) fails InstallError.no_answer
 
   Device.advance(24h)
   expect table.outer_port(flow_from(1)) is none
-  expect table.refusal(flow_from(2)) == :full
+  expect refusal(edit table, flow_from(2)) == :full
 }
 
 test "a mapping expires at exactly its protocol's timeout" {
   (protocol, timeout) = each((Protocol.tcp, 60s), (Protocol.udp, 30s), (Protocol.icmp, 5s))
   var table = table_of(1)
-  _ = table.open(flow_from(1, protocol))
+  _ = open(edit table, flow_from(1, protocol))
 
   Device.advance(timeout - 1us)
   expect table.expire() == Sweep { expired: 0, unremoved: 0 }
   Device.advance(1us)
   expect table.expire() == Sweep { expired: 1, unremoved: 0 }
   expect table.refresh(flow_from(1, protocol)) is none and Device.entries().is_empty()
-  expect table.refusal(flow_from(2, protocol)) == :quarantined(10s)
+  expect refusal(edit table, flow_from(2, protocol)) == :quarantined(10s)
 }
 
 test "a sweep removes TCP's entries first, then UDP's and then ICMP's" {
   var table = Table.new()
-  for protocol in [Protocol.icmp, :udp, :tcp] { _ = table.open(flow_from(1, protocol)) }
+  for protocol in [Protocol.icmp, :udp, :tcp] { _ = open(edit table, flow_from(1, protocol)) }
   Device.advance(3h)
   expect table.expire() == Sweep { expired: 3, unremoved: 0 }
   expect Device.remove.calls.map(call => call.args.entry.flow.protocol) == [:tcp, :udp, :icmp]
@@ -194,7 +170,7 @@ test "a sweep removes TCP's entries first, then UDP's and then ICMP's" {
 
 test "traffic either way restarts the timeout, and a lookup doesn't" {
   var table = table_of(3)
-  for host in 1..=3 { _ = table.open(flow_from(host)) }
+  for host in 1..=3 { _ = open(edit table, flow_from(host)) }
 
   Device.advance(29s)
   expect table.refresh(flow_from(1)) == 4000
@@ -208,7 +184,7 @@ test "traffic either way restarts the timeout, and a lookup doesn't" {
 
 test "traffic saves a mapping that's past its timeout but hasn't been expired" {
   var table = table_of(1)
-  _ = table.open(flow_from(1))
+  _ = open(edit table, flow_from(1))
   Device.advance(1h)
   expect table.refresh(flow_from(1)) == 4000
   expect table.expire().expired == 0
@@ -223,85 +199,82 @@ test "traffic doesn't confirm an offer" {
 
 test "a quarantine starts only when the device has removed the entry" {
   var table = table_of(2)
-  for host in 1..=2 { _ = table.open(flow_from(host)) }
+  for host in 1..=2 { _ = open(edit table, flow_from(host)) }
   Device.advance(30s)
   Device.script_removals([each(Outcome.refuses, :loses_request, :loses_reply)])
   expect table.expire() == Sweep { expired: 2, unremoved: 1 }
 
   Device.advance(20s)
-  expect table.open(flow_from(3)) == 4001
-  expect table.refusal(flow_from(4)) == :full
+  expect open(edit table, flow_from(3)) == 4001
+  expect refusal(edit table, flow_from(4)) == :full
 
   Device.latency = 3s
   expect table.expire() == Sweep { expired: 0, unremoved: 0 }
-  expect table.refusal(flow_from(4)) == :quarantined(10s)
-  expect Device.entries() == [Entry { flow: flow_from(3), outer_port: 4001 }]
+  expect refusal(edit table, flow_from(4)) == :quarantined(10s)
+  expect Device.entries() == [on(flow_from(3), 4001)]
 }
 
 test "expire clears up after an install that got no answer" {
   var table = table_of(1)
   Device.script_installs([each(Outcome.loses_request, :loses_reply)])
-  expect table.open(flow_from(1)) fails InstallError.no_answer
+  expect open(edit table, flow_from(1)) fails InstallError.no_answer
   expect table.expire() == Sweep { expired: 0, unremoved: 0 }
-  expect Device.entries().is_empty() and table.refusal(flow_from(1)) == :quarantined(10s)
+  expect Device.entries().is_empty() and refusal(edit table, flow_from(1)) == :quarantined(10s)
 }
 
 test "a flow whose replies are lost gets one entry, and leaves the other ports alone" {
   var table = Table.new(four_ports)
   Device.script_installs([:loses_reply])
-  expect table.open(flow_from(1)) fails InstallError.no_answer
+  expect open(edit table, flow_from(1)) fails InstallError.no_answer
   for _ in 0..3 {
-    expect table.refusal(flow_from(1)) == :awaiting_removal(4000)
+    expect refusal(edit table, flow_from(1)) == :awaiting_removal(4000)
   }
 
-  expect Device.entries() == [Entry { flow: flow_from(1), outer_port: 4000 }]
-  expect table.open(flow_from(2)) == 4001
+  expect Device.entries() == [on(flow_from(1), 4000)]
+  expect open(edit table, flow_from(2)) == 4001
 
   expect table.expire() == Sweep { expired: 0, unremoved: 0 }
-  expect table.open(flow_from(1)) == 4002
-  expect Device.entries() == [
-    Entry { flow: flow_from(2), outer_port: 4001 },
-    Entry { flow: flow_from(1), outer_port: 4002 },
-  ]
+  expect open(edit table, flow_from(1)) == 4002
+  expect Device.entries() == [on(flow_from(2), 4001), on(flow_from(1), 4002)]
 }
 
 test "a flow whose removal failed doesn't get a second entry" {
   var table = Table.new(four_ports)
-  _ = table.open(flow_from(1))
+  _ = open(edit table, flow_from(1))
   Device.advance(5m)
   Device.script_removals([:refuses])
   expect table.expire() == Sweep { expired: 1, unremoved: 1 }
-  expect table.open(flow_from(1)) fails Refusal.awaiting_removal(4000)
-  expect Device.entries() == [Entry { flow: flow_from(1), outer_port: 4000 }]
-  expect table.try_offer(flow_from(1, :tcp)) == 4000
+  expect open(edit table, flow_from(1)) fails Refusal.awaiting_removal(4000)
+  expect Device.entries() == [on(flow_from(1), 4000)]
+  expect try_offer(edit table, flow_from(1, :tcp)) == 4000
 
   expect table.expire() == Sweep { expired: 0, unremoved: 0 }
-  expect table.try_offer(flow_from(1)) == 4001
+  expect try_offer(edit table, flow_from(1)) == 4001
 }
 
 test "a flow whose eviction failed is refused, and its request evicts nothing" {
   var table = table_of(2, quarantine: 0s)
-  for host in 1..=2 { _ = table.open(flow_from(host)) }
+  for host in 1..=2 { _ = open(edit table, flow_from(host)) }
   Device.advance(30s)
   Device.script_removals([each(Outcome.refuses, :loses_request, :loses_reply)])
-  expect table.refusal(flow_from(3)) == :eviction_failed
+  expect refusal(edit table, flow_from(3)) == :eviction_failed
 
-  expect table.refusal(flow_from(1)) == :awaiting_removal(4000)
+  expect refusal(edit table, flow_from(1)) == :awaiting_removal(4000)
   expect table.outer_port(flow_from(2)) == 4001 and Device.remove.calls.size == 1
 }
 
 test "a flow whose install certainly failed can ask again at once" {
   var table = Table.new(four_ports)
   Device.script_installs([:refuses])
-  expect table.open(flow_from(1)) fails InstallError.failed
-  expect table.try_offer(flow_from(1)) == 4001
+  expect open(edit table, flow_from(1)) fails InstallError.failed
+  expect try_offer(edit table, flow_from(1)) == 4001
 }
 
 test "a slow removal doesn't run down another mapping's timeout" {
   var table = table_of(1)
-  _ = table.open(flow_from(1, :tcp))
+  _ = open(edit table, flow_from(1, :tcp))
   Device.advance(60s)
-  _ = table.open(flow_from(1, :icmp))
+  _ = open(edit table, flow_from(1, :icmp))
   Device.latency = 6s
   expect table.expire().expired == 1
 }
@@ -309,28 +282,28 @@ test "a slow removal doesn't run down another mapping's timeout" {
 test "a clock that jumps back shortens no timeout or quarantine" {
   var table = table_of(2)
   Device.advance(1h)
-  _ = table.open(flow_from(1))
+  _ = open(edit table, flow_from(1))
   Device.advance(-1h)
   expect table.refresh(flow_from(1)) == 4000
   Device.script_installs([:refuses])
-  expect table.open(flow_from(2)) fails InstallError.failed
+  expect open(edit table, flow_from(2)) fails InstallError.failed
 
   Device.advance(1h + 9s)
-  expect table.expire().expired == 0 and table.refusal(flow_from(2)) == :quarantined(1s)
+  expect table.expire().expired == 0 and refusal(edit table, flow_from(2)) == :quarantined(1s)
 }
 
 test "a time that was read for one protocol holds for the others when the clock jumps back" {
   var table = table_of(1)
-  _ = table.open(flow_from(1, :tcp))
+  _ = open(edit table, flow_from(1, :tcp))
   Device.advance(50s)
-  _ = table.open(flow_from(1, :udp))
+  _ = open(edit table, flow_from(1, :udp))
   Device.advance(-50s)
   expect table.refresh(flow_from(1, :tcp)) == 4000
   Device.script_installs([:refuses])
-  expect table.open(flow_from(1, :icmp)) fails InstallError.failed
+  expect open(edit table, flow_from(1, :icmp)) fails InstallError.failed
 
   Device.advance(59s)
-  expect table.refusal(flow_from(2, :icmp)) == :quarantined(1s)
+  expect refusal(edit table, flow_from(2, :icmp)) == :quarantined(1s)
   Device.advance(1s)
   expect table.expire().expired == 0
 }
@@ -340,75 +313,75 @@ test "a timeout or a quarantine that's as good as forever doesn't wrap around" {
   config = Config { first_port: 1, last_port: 2, udp_timeout: forever, quarantine: forever }
   var table = Table.new(config)
   Device.advance(-forever)
-  _ = table.open(flow_from(1))
+  _ = open(edit table, flow_from(1))
   Device.script_installs([:refuses])
-  expect table.open(flow_from(2)) fails InstallError.failed
+  expect open(edit table, flow_from(2)) fails InstallError.failed
 
   Device.advance(forever - 1us)
-  expect table.expire().expired == 0 and table.refusal(flow_from(2)) == :quarantined(1us)
+  expect table.expire().expired == 0 and refusal(edit table, flow_from(2)) == :quarantined(1us)
 }
 
 test "a full range evicts the mapping that has been idle longest, and rests its port" {
   var table = table_of(3)
   for host in 1..=3 {
-    _ = table.open(flow_from(host))
+    _ = open(edit table, flow_from(host))
     Device.advance(1s)
   }
 
   _ = table.refresh(flow_from(1))
   Device.advance(1h)
-  expect table.refusal(flow_from(4)) == :quarantined(10s)
+  expect refusal(edit table, flow_from(4)) == :quarantined(10s)
   expect Device.entries().map(entry => entry.flow) == [flow_from(1), flow_from(3)]
 
   Device.advance(10s)
-  expect table.open(flow_from(4)) == 4001
+  expect open(edit table, flow_from(4)) == 4001
   expect Device.remove.calls.size == 1
 }
 
 test "with no quarantine, the evicted port is offered at once" {
   var table = table_of(1, quarantine: 0s)
-  _ = table.open(flow_from(1))
+  _ = open(edit table, flow_from(1))
   Device.advance(30s - 1us)
-  expect table.refusal(flow_from(2)) == :full
+  expect refusal(edit table, flow_from(2)) == :full
   expect Device.remove never called
 
   Device.advance(1us)
-  expect table.open(flow_from(2)) == 4000
-  expect Device.entries() == [Entry { flow: flow_from(2), outer_port: 4000 }]
+  expect open(edit table, flow_from(2)) == 4000
+  expect Device.entries() == [on(flow_from(2), 4000)]
 }
 
 test "of mappings that have been idle equally long, the first to fall quiet goes" {
   var table = table_of(2, quarantine: 0s)
-  for host in 1..=2 { _ = table.open(flow_from(host)) }
+  for host in 1..=2 { _ = open(edit table, flow_from(host)) }
   _ = table.refresh(flow_from(1))
   Device.advance(30s)
-  expect table.open(flow_from(3)) == 4001
+  expect open(edit table, flow_from(3)) == 4001
 }
 
 test "nothing is evicted while a port is free, or for another protocol's sake" {
   var table = table_of(2)
-  _ = table.open(flow_from(1, :icmp))
-  _ = table.open(flow_from(1))
+  _ = open(edit table, flow_from(1, :icmp))
+  _ = open(edit table, flow_from(1))
   Device.advance(29s)
-  expect table.open(flow_from(2, :icmp)) == 4001
-  expect table.open(flow_from(2)) == 4001
-  expect table.refusal(flow_from(3)) == :full
+  expect open(edit table, flow_from(2, :icmp)) == 4001
+  expect open(edit table, flow_from(2)) == 4001
+  expect refusal(edit table, flow_from(3)) == :full
   expect Device.remove never called
 }
 
 test "an entry that won't come off the device doesn't block the next eviction" {
   var table = table_of(2, quarantine: 0s)
-  for host in 1..=2 { _ = table.open(flow_from(host)) }
+  for host in 1..=2 { _ = open(edit table, flow_from(host)) }
   Device.advance(30s)
   Device.script_removals([each(Outcome.refuses, :loses_request, :loses_reply)])
-  expect table.refusal(flow_from(3)) == :eviction_failed
-  expect table.open(flow_from(3)) == 4001
+  expect refusal(edit table, flow_from(3)) == :eviction_failed
+  expect open(edit table, flow_from(3)) == 4001
 }
 
 // Host 1's mapping on port 4000 is idle, and port 4001 has one more second to rest.
 fn table_with_an_idle_port_and_a_resting_one() -> Table {
   var table = Table.new(Config { first_port: 4000, last_port: 4001 })
-  expect table.open(flow_from(1)) == 4000 and table.open(flow_from(2)) == 4001
+  expect open(edit table, flow_from(1)) == 4000 and open(edit table, flow_from(2)) == 4001
   Device.advance(5m)
   expect table.close(flow_from(2)) == 4001
   Device.advance(119s)
@@ -418,7 +391,7 @@ fn table_with_an_idle_port_and_a_resting_one() -> Table {
 test "a port that finishes resting during an eviction is offered" {
   var table = table_with_an_idle_port_and_a_resting_one()
   Device.latency = 2s
-  expect table.try_offer(flow_from(3)) == 4001
+  expect try_offer(edit table, flow_from(3)) == 4001
   expect table.outer_port(flow_from(1)) is none
 }
 
@@ -426,28 +399,29 @@ test "a request whose eviction fails is refused, though a port finished resting 
   var table = table_with_an_idle_port_and_a_resting_one()
   Device.latency = 2s
   Device.script_removals([:refuses])
-  expect table.refusal(flow_from(3)) == :eviction_failed
+  expect refusal(edit table, flow_from(3)) == :eviction_failed
 
   earlier_removals = Device.remove.calls.size
-  expect table.try_offer(flow_from(3)) == 4001 and Device.remove.calls.size == earlier_removals
+  expect try_offer(edit table, flow_from(3)) == 4001
+    and Device.remove.calls.size == earlier_removals
   expect table.outer_port(flow_from(1)) is none
 }
 
 test "an eviction that has no time ends the mapping, and leaves its entry for a sweep" {
   var table = Table.new(Config { first_port: 4000, last_port: 4000, quarantine: 0s })
-  expect table.open(flow_from(1)) == 4000
+  expect open(edit table, flow_from(1)) == 4000
   Device.advance(5m)
-  expect tasks.limit_waits(0s, () => table.refusal(flow_from(2))) == :eviction_failed
-  expect Device.entries() == [Entry { flow: flow_from(1), outer_port: 4000 }]
-  expect table.refusal(flow_from(1)) == :awaiting_removal(4000)
+  expect tasks.limit_waits(0s, () => refusal(edit table, flow_from(2))) == :eviction_failed
+  expect Device.entries() == [on(flow_from(1), 4000)]
+  expect refusal(edit table, flow_from(1)) == :awaiting_removal(4000)
 
   expect table.expire() == Sweep { expired: 0, unremoved: 0 }
-  expect table.open(flow_from(2)) == 4000
+  expect open(edit table, flow_from(2)) == 4000
 }
 
 test "a time limit ignores the scripted latency" {
   var table = Table.new()
-  for host in 1..=10 { _ = table.open(flow_from(host)) }
+  for host in 1..=10 { _ = open(edit table, flow_from(host)) }
   Device.advance(5m)
   Device.latency = 10s
   start = Device.now()
@@ -457,7 +431,7 @@ test "a time limit ignores the scripted latency" {
 
 test "a sweep that runs out of time leaves its entries for the next one" {
   var table = table_of(2)
-  for host in 1..=2 { _ = table.open(flow_from(host)) }
+  for host in 1..=2 { _ = open(edit table, flow_from(host)) }
   Device.advance(30s)
   sweep = tasks.limit_waits(1s, () => {
     _ = tasks.sleep(2s)
@@ -470,7 +444,7 @@ test "a sweep that runs out of time leaves its entries for the next one" {
 
 test "a removal that fails or gets no answer doesn't stop a sweep that has time" {
   var table = Table.new()
-  for host in 1..=3 { _ = table.open(flow_from(host)) }
+  for host in 1..=3 { _ = open(edit table, flow_from(host)) }
   Device.advance(5m)
   Device.script_removals([:refuses])
   if each(true, false) {
@@ -489,8 +463,8 @@ test "lost calls and replies neither double up a port nor leak one" {
   // No table could notice a call that lands after its entry's removal, so `Device` forbids that.
   simulate(except: [:late_request], () => {
     for host in 1..=6 {
-      _ = table.open(flow_from(host)) catch _ { 0 }
-      expect Set.of(Device.entries().map(entry => entry.outer_port)).size == Device.entries().size
+      _ = open(edit table, flow_from(host)) catch _ { 0 }
+      expect_no_clashes(Device.entries())
       Device.advance(20s)
       if host % 3 == 0 { _ = table.expire() }
     }
@@ -498,18 +472,18 @@ test "lost calls and replies neither double up a port nor leak one" {
 
   Device.advance(30s)
   expect table.expire().unremoved == 0 and Device.entries().is_empty()
-  expect table.open(flow_from(7)) != table.open(flow_from(8))
+  expect open(edit table, flow_from(7)) != open(edit table, flow_from(8))
 }
 
 test "lost calls and replies never let a host have more entries than its limit, or leak its share" {
   var table = table_of(4)
-  host = flow_from(1).address
+  host = host_at(1)
   table.set_limit(host, :udp, 2)
 
   // As above, `Device` forbids a call that lands after its entry's removal.
   simulate(except: [:late_request], () => {
     for port in 1..=6 {
-      _ = table.open(Flow { ..flow_from(1), port: u16(port) }) catch _ { 0 }
+      _ = open(edit table, flow_at(host, port)) catch _ { 0 }
       expect Device.entries().size <= table.usage(host, :udp).count() <= 2
       Device.advance(20s)
       if port % 2 == 0 { _ = table.expire() }
@@ -529,9 +503,8 @@ test "lost calls and replies neither keep a closed mapping alive nor leak its po
   simulate(except: [:late_request], () => {
     for round in 1..=6 {
       flow = flow_from(round % 2)
-      _ = table.open(flow) catch _ { 0 }
-      expect Set.of(Device.entries().map(entry => entry.outer_port)).size == Device.entries().size
-      expect Set.of(Device.entries().map(entry => entry.flow)).size == Device.entries().size
+      _ = open(edit table, flow) catch _ { 0 }
+      expect_no_clashes(Device.entries())
 
       mapped = table.outer_port(flow)
       expect table.close(flow) == mapped and table.refresh(flow) is none
@@ -540,11 +513,11 @@ test "lost calls and replies neither keep a closed mapping alive nor leak its po
   })
 
   expect table.expire() == Sweep { expired: 0, unremoved: 0 } and Device.entries().is_empty()
-  expect table.open(flow_from(7)) != table.open(flow_from(8))
+  expect open(edit table, flow_from(7)) != open(edit table, flow_from(8))
 }
 
 test "the scripted device follows its script in order, and then works" {
-  entries = List.filled_by(4, at => Entry { flow: flow_from(at), outer_port: u16(4000 + at) })
+  entries = List.filled_by(4, at => on(flow_from(at), u16(4000 + at)))
   Device.script_installs([:refuses, :loses_request])
   Device.script_installs([:loses_reply])
   answers = entries.map(entry => Device.install(entry))
@@ -562,9 +535,7 @@ test "the scripted device follows its script in order, and then works" {
 type Pick = Int where 0 <= it < 4
 type Call = install(Pick) | remove(Pick)
 
-fn entry_for(pick: Pick) -> Entry {
-  Entry { flow: flow_from(pick / 2), outer_port: u16(pick % 2) }
-}
+fn entry_for(pick: Pick) -> Entry { on(flow_from(pick / 2), u16(pick % 2)) }
 
 test "the scripted device lists its entries in order, as often as each was installed" (
   calls: List<Call>,
@@ -612,7 +583,7 @@ test "failures say what went wrong" {
   expect "{InstallError.failed}" == "the device couldn't install the entry"
   expect "{InstallError.no_answer}" == "the device didn't say whether it installed the entry"
 
-  entry = Entry { flow: flow_from(1), outer_port: 80 }
+  entry = on(flow_from(1), 80)
   expect "{ResumeError.out_of_range(entry)}" == "the entry on udp port 80 is outside the range"
   expect "{ResumeError.shared_port(entry)}" == "an earlier entry is on udp port 80 too"
 }

@@ -3,6 +3,7 @@
 // all with no time, and with a device that refuses.
 import nat { Config, Device, Entry, Flow, Protocol, Refusal, Table }
 import tasks
+import /tests/helpers { open }
 
 const port_count = 65_535
 const flow_count = 3 * port_count
@@ -28,13 +29,6 @@ data Wrong { stage: Text }
 
 fn nth_flow(n: Int) -> Flow {
   Flow { address: :v4(u32(n / 3000)), port: u16(n / 3 % 1000), protocol: Protocol.all[n % 3] }
-}
-
-fn open(edit table: Table, flow: Flow) -> u16 {
-  offer = table.offer(flow)
-  outer_port = offer.outer_port
-  table.confirm(take offer)
-  outer_port
 }
 
 // Runs a step once for each flow, and fails unless they all return true.

@@ -1,8 +1,9 @@
 // Runs limits at full size, with a greedy host and with millions that come and go. Each run has a
 // memory limit, and prints how long it took.
 import addr { Addr }
-import nat { Config, Device, Entry, Flow, InstallError, Refusal, Table }
+import nat { Config, Device, Entry, Flow, InstallError, Table }
 import tasks
+import /tests/helpers { flow_at, open, refusal }
 
 const port_count = 64_512
 const greedy = Addr.v4(0x0a00_0002)
@@ -30,40 +31,25 @@ fn check(what: Str, is_right: Bool) {
 
 fn nth_host(n: Int) -> Addr { :v6(0xfd00 << 48, u64(n)) }
 
-fn flow(address: Addr, port: Int) -> Flow { Flow { address, port: u16(port), protocol: :tcp } }
-
-fn open(edit table: Table, new_flow: Flow) -> u16 {
-  offer = table.offer(new_flow)
-  outer_port = offer.outer_port
-  table.confirm(take offer)
-  outer_port
-}
-
 // Has a flow's install fail, which puts its port in quarantine.
-fn fail_to_open(edit table: Table, new_flow: Flow) {
-  _ = open(edit table, new_flow) catch InstallError.failed { 0 }
-}
-
-fn refusal(edit table: Table, new_flow: Flow) -> Refusal? {
-  offer = table.offer(new_flow) catch reason { return reason }
-  table.abandon(take offer)
-  none
+fn fail_to_open(edit table: Table, flow: Flow) {
+  _ = open(edit table, flow) catch InstallError.failed { 0 }
 }
 
 fn one_greedy_host_and_a_million_visitors() {
   var table = Table.new(Config { tcp_limit: 1000 })
   with Device = (TickingDevice { time: Clock.monotonic() }) {
     for n in 0..1000 {
-      check("a mapping", open(edit table, flow(greedy, n)) == 1024 + n)
+      check("a mapping", open(edit table, flow_at(greedy, n, :tcp)) == 1024 + n)
     }
 
     for n in 1000..port_count {
-      check("a refusal", refusal(edit table, flow(greedy, n)) == :at_limit(1000, none))
+      check("a refusal", refusal(edit table, flow_at(greedy, n, :tcp)) == :at_limit(1000, none))
     }
 
-    check("the neighbor's port", open(edit table, flow(neighbor, 0)) == 2024)
+    check("the neighbor's port", open(edit table, flow_at(neighbor, 0, :tcp)) == 2024)
     for n in 0..1_000_000 {
-      check("an offer", refusal(edit table, flow(nth_host(n), 0)) is none)
+      check("an offer", refusal(edit table, flow_at(nth_host(n), 0, :tcp)) is none)
     }
 
     counts = table.hosts(:tcp).map(usage => (usage.host, usage.count()))
@@ -77,7 +63,7 @@ fn a_million_hosts_whose_ports_rest() {
   with Device = (TickingDevice { time: Clock.monotonic(), tick: 1ms, refuses: true }) {
     for n in 0..1_000_000 {
       table.set_limit(nth_host(n), :tcp, 1)
-      fail_to_open(edit table, flow(nth_host(n), 0))
+      fail_to_open(edit table, flow_at(nth_host(n), 0, :tcp))
       table.clear_limit(nth_host(n), :tcp)
     }
 
@@ -91,10 +77,10 @@ fn hosts_that_were_greedy_once() {
   var device = TickingDevice { time: Clock.monotonic() }
   for n in 0..200 {
     device.refuses = false
-    with Device = edit device { _ = open(edit table, flow(nth_host(n), 0)) }
+    with Device = edit device { _ = open(edit table, flow_at(nth_host(n), 0, :tcp)) }
     device.refuses = true
     with Device = edit device {
-      for _ in 0..10_000 { fail_to_open(edit table, flow(nth_host(n), 1)) }
+      for _ in 0..10_000 { fail_to_open(edit table, flow_at(nth_host(n), 1, :tcp)) }
     }
 
     device.time += 2m
@@ -105,12 +91,15 @@ fn hosts_that_were_greedy_once() {
 fn one_host_far_over_its_limit() {
   var table = Table.new(Config { first_port: 1, tcp_limit: 65_535 })
   with Device = (TickingDevice { time: Clock.monotonic(), tick: 1ms, refuses: true }) {
-    for _ in 0..65_535 { fail_to_open(edit table, flow(greedy, 0)) }
-    check("the top limit", refusal(edit table, flow(greedy, 0)) == :at_limit(65_535, 2m - 65_534ms))
+    for _ in 0..65_535 { fail_to_open(edit table, flow_at(greedy, 0, :tcp)) }
+    check(
+      "the top limit",
+      refusal(edit table, flow_at(greedy, 0, :tcp)) == :at_limit(65_535, 2m - 65_534ms),
+    )
 
     table.set_limit(greedy, :tcp, 30_001)
     for _ in 0..1_000_000 {
-      check("the wait", refusal(edit table, flow(greedy, 0)) == :at_limit(30_001, 90s))
+      check("the wait", refusal(edit table, flow_at(greedy, 0, :tcp)) == :at_limit(30_001, 90s))
       check("the use", table.usage(greedy, :tcp).resting == 65_535)
     }
   }
@@ -120,7 +109,7 @@ fn a_host_for_every_port() {
   var table = Table.new()
   with Device = (TickingDevice { time: Clock.monotonic() }) {
     for n in 0..port_count {
-      _ = open(edit table, flow(nth_host(n * 7919 % port_count), 0))
+      _ = open(edit table, flow_at(nth_host(n * 7919 % port_count), 0, :tcp))
     }
 
     hosts = table.hosts(:tcp).map(usage => usage.host)

@@ -1,6 +1,7 @@
 // A user's tests of a full table on the scripted device. Each has to take a few seconds at most.
 import nat { Config, Device, Flow, Protocol, Sweep, Table }
 import random
+import ./helpers { flow_at, host_a }
 
 with nat
 
@@ -9,11 +10,7 @@ const port_count = 64_512
 // Maps every port of the default range for each protocol, and returns the flows, oldest first.
 fn fill(edit table: Table) -> List<Flow> {
   flows = Protocol.all.flat_map(protocol => {
-    List.filled_by(port_count, port => Flow {
-      address: :v4(0x0a00_0002),
-      port: u16(port),
-      protocol,
-    })
+    List.filled_by(port_count, port => flow_at(host_a, port, protocol))
   })
 
   for flow in flows { table.confirm(table.offer(flow)) }

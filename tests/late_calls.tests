@@ -1,6 +1,7 @@
 // A device whose unanswered calls take effect as late as its rules allow.
-import nat { Config, Device, Entry, Flow, Sweep, Table }
+import nat { Config, Device, Entry, Sweep, Table }
 import random
+import ./helpers { expect_no_clashes, flow_from }
 
 type Change = install | remove
 
@@ -48,11 +49,6 @@ LateDevice is Device {
 
 with Device = LateDevice {}
 
-// A flow from the inside host 10.0.0.`host`.
-fn flow_from(host: Int) -> Flow {
-  Flow { address: :v4(0x0a00_0000 + u32(host)), port: 5000, protocol: :udp }
-}
-
 test "a removal that got no answer doesn't take the entry of the flow's next mapping" {
   flow = flow_from(2)
   var table = Table.new(Config { first_port: 4000, last_port: 4000 })
@@ -98,8 +94,7 @@ test "whenever unanswered calls land, a mapping keeps its entry and none is doub
     }
 
     entries = Device.entries.keys()
-    expect Set.of(entries.map(entry => entry.outer_port)).size == entries.size
-    expect Set.of(entries.map(entry => entry.flow)).size == entries.size
+    expect_no_clashes(entries)
     for each_flow in flows {
       if table.outer_port(each_flow) is some(outer_port) {
         expect entries.has(Entry { flow: each_flow, outer_port })

@@ -2,6 +2,7 @@
 import addr { Addr }
 import nat { Config, Device, Entry, Flow, Offer, Outcome, Protocol, Refusal, Sweep, Table, Usage }
 import random
+import ./helpers { expect_no_clashes, place_of }
 
 with nat
 
@@ -185,7 +186,7 @@ fn Model.resume(edit self) {
   for protocol in Protocol.all {
     for outer_port in ports {
       // Only the protocol of a resting port's flow matters.
-      entry = Entry { flow: flow_from(0, protocol), outer_port }
+      entry = Entry { flow: drawn_flow(0, protocol), outer_port }
       if not @installed.any(other => place_of(other) == place_of(entry)) {
         @resting.push(Timed { entry, at: @now, is_nobodys: true })
       }
@@ -193,16 +194,15 @@ fn Model.resume(edit self) {
   }
 }
 
-fn place_of(entry: Entry) -> (Protocol, u16) { (entry.flow.protocol, entry.outer_port) }
-
-fn flow_from(host: Host, protocol: Protocol) -> Flow {
+// The six picks are two flows from each of three addresses, so that flows share their limits.
+fn drawn_flow(host: Host, protocol: Protocol) -> Flow {
   Flow { address: :v4(u32(host / 2)), port: u16(host % 2), protocol }
 }
 
 fn take_step(edit table: Table, edit offers: List<Offer>, edit model: Model, step: Step) {
   match step {
     :offer(host, protocol, outcome) => {
-      flow = flow_from(host, protocol)
+      flow = drawn_flow(host, protocol)
       expected = model.request(flow, outcome)
       offer = table.offer(flow) catch refusal {
         expect expected == refusal
@@ -230,7 +230,7 @@ fn take_step(edit table: Table, edit offers: List<Offer>, edit model: Model, ste
       model.free.push(place_of(model.offers.remove(at)))
     }
     :refresh(host, protocol) => {
-      flow = flow_from(host, protocol)
+      flow = drawn_flow(host, protocol)
       expect table.refresh(flow) == model.outer_port(flow)
       if model.outer_port(flow) is some(outer_port) {
         model.record_traffic(Entry { flow, outer_port })
@@ -245,7 +245,7 @@ fn take_step(edit table: Table, edit offers: List<Offer>, edit model: Model, ste
       for entry in found { model.record_traffic(entry) }
     }
     :close(host, protocol, outcome) => {
-      flow = flow_from(host, protocol)
+      flow = drawn_flow(host, protocol)
       expected = model.outer_port(flow)
       if expected is some(outer_port) {
         Device.script_removals([outcome])
@@ -256,14 +256,14 @@ fn take_step(edit table: Table, edit offers: List<Offer>, edit model: Model, ste
     }
     :expire(first, second) => expire(edit table, edit model, [first, second])
     :usage(host, protocol) => {
-      address = flow_from(host, protocol).address
+      address = drawn_flow(host, protocol).address
       model.read_clock()
       expect table.usage(address, protocol) == model.usage_at(address, protocol, model.now)
     }
     :hosts(protocol) => {
       model.read_clock()
       usages = [0, 2, 4].map(host => {
-        model.usage_at(flow_from(host, protocol).address, protocol, model.now)
+        model.usage_at(drawn_flow(host, protocol).address, protocol, model.now)
       })
 
       // The sort is stable, and the addresses are in order already.
@@ -271,12 +271,12 @@ fn take_step(edit table: Table, edit offers: List<Offer>, edit model: Model, ste
       expect table.hosts(protocol) == listed
     }
     :set_limit(host, protocol, limit) => {
-      address = flow_from(host, protocol).address
+      address = drawn_flow(host, protocol).address
       table.set_limit(address, protocol, limit)
       model.own_limits.push(OwnLimit { host: address, protocol, limit })
     }
     :clear_limit(host, protocol) => {
-      address = flow_from(host, protocol).address
+      address = drawn_flow(host, protocol).address
       table.clear_limit(address, protocol)
       model.own_limits.push(OwnLimit { host: address, protocol, limit: none })
     }
@@ -313,7 +313,7 @@ fn expire(edit table: Table, edit model: Model, in_turn: [Outcome]) {
 fn expect_agreement(table: Table, model: Model) {
   for protocol in Protocol.all {
     for host in 0..6 {
-      flow = flow_from(host, protocol)
+      flow = drawn_flow(host, protocol)
       expect table.outer_port(flow) == model.outer_port(flow)
     }
   }
@@ -325,8 +325,7 @@ fn expect_agreement(table: Table, model: Model) {
   expect entries == model.installed
   expect live.all(entry => entries.has(entry))
   expect entries.all(entry => live.has(entry) or model.unremoved.has(entry))
-  expect Set.of(entries.map(entry => place_of(entry))).size == entries.size
-  expect Set.of(entries.map(entry => entry.flow)).size == entries.size
+  expect_no_clashes(entries)
 }
 
 fn compare(steps: [Step], quarantine: Duration, limits: Limits) {

@@ -1,8 +1,9 @@
 // Sweeps that run out of time with thousands of entries waiting. Stet stops an isolated task or a
 // worker that goes on waiting after that, so these tests run in one.
-import nat { Device, Entry, Flow, Sweep, Table }
+import nat { Device, Entry, Sweep, Table }
 import sim
 import tasks
+import ./helpers { flow_at, host_a }
 
 const mappings = 5000
 
@@ -33,9 +34,7 @@ SlowDevice is Device {
 fn idle_table() -> Table {
   sim.set_max_delay(0ms)
   var table = Table.new()
-  for port in 0..mappings {
-    table.confirm(table.offer(Flow { address: :v4(0x0a00_0002), port: u16(port), protocol: :udp }))
-  }
+  for port in 0..mappings { table.confirm(table.offer(flow_at(host_a, port))) }
 
   _ = tasks.sleep(5m)
   table

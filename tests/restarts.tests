@@ -2,67 +2,53 @@
 import nat {
   Config, ConfigError, Device, Entry, Flow, Outcome, Protocol, Refusal, ResumeError, Sweep, Table,
 }
+import ./helpers { expect_no_clashes, flow_from, on, open, place_of }
 
 with nat
 
 const four_ports = Config { first_port: 4000, last_port: 4003 }
 
-// A flow from the inside host 10.0.0.`host`.
-fn flow_from(host: Int, protocol: Protocol = :udp) -> Flow {
-  Flow { address: :v4(0x0a00_0000 + u32(host)), port: 5000, protocol }
-}
-
-const a = flow_from(2)
-const b = flow_from(3)
-const c = flow_from(4)
-
-fn on(flow: Flow, outer_port: u16) -> Entry { Entry { flow, outer_port } }
+const flow_a = flow_from(2)
+const flow_b = flow_from(3)
+const flow_c = flow_from(4)
 
 // Makes the table of a daemon that has just started again.
 fn restart(config: Config) -> Table { Table.resume(config, Device.entries()) }
 
-// Offers a flow a port and confirms it.
-fn open(edit table: Table, flow: Flow) -> u16 {
-  offer = table.offer(flow)
-  outer_port = offer.outer_port
-  table.confirm(take offer)
-  outer_port
-}
-
 test "a port that was mapped before a restart isn't given to another flow" {
   var table = Table.new(four_ports)
-  expect open(edit table, a) == 4000
+  expect open(edit table, flow_a) == 4000
 
   table = restart(four_ports)
   Device.advance(2m)
-  _ = open(edit table, b)
+  _ = open(edit table, flow_b)
   expect Device.entries().map(entry => entry.outer_port) == [4000, 4001]
 }
 
 test "a port that was freed just before a restart still rests" {
   config = Config { first_port: 4000, last_port: 4000 }
   var table = Table.new(config)
-  _ = open(edit table, a)
+  _ = open(edit table, flow_a)
   Device.advance(5m)
   expect table.expire().expired == 1
 
   Device.advance(1s)
   table = restart(config)
-  expect open(edit table, b) fails Refusal.quarantined(2m)
+  expect open(edit table, flow_b) fails Refusal.quarantined(2m)
 }
 
 test "a resumed table has its mappings, and its other ports rest and come out lowest first" {
-  var table = Table.resume(four_ports, [on(a, 4001)])
-  expect table.outer_port(a) == 4001 and table.inner_flow(:udp, 4001) == a
+  var table = Table.resume(four_ports, [on(flow_a, 4001)])
+  expect table.outer_port(flow_a) == 4001 and table.inner_flow(:udp, 4001) == flow_a
   expect Device.install never called and Device.remove never called
-  expect open(edit table, b) fails Refusal.quarantined(2m)
+  expect open(edit table, flow_b) fails Refusal.quarantined(2m)
   expect open(edit table, flow_from(3, :tcp)) fails Refusal.quarantined(2m)
 
   Device.advance(119s)
-  expect open(edit table, b) fails Refusal.quarantined(1s)
+  expect open(edit table, flow_b) fails Refusal.quarantined(1s)
   Device.advance(1s)
-  expect open(edit table, b) == 4000
-  expect open(edit table, c) == 4002
+  expect open(edit table, flow_b) == 4000
+  expect open(edit table, flow_c) == 4002
 }
 
 test "a table that resumes with no entries still rests every port" {
@@ -75,30 +61,31 @@ test "a table that resumes with no entries still rests every port" {
 }
 
 test "a resumed mapping's timeout starts when the table resumes" {
-  var table = Table.resume(four_ports, [on(a, 4001), on(b, 4002)])
+  var table = Table.resume(four_ports, [on(flow_a, 4001), on(flow_b, 4002)])
   Device.advance(1m)
-  expect table.refresh(b) == 4002
+  expect table.refresh(flow_b) == 4002
 
   Device.advance(239s)
   expect table.expire() == Sweep { expired: 0, unremoved: 0 }
   Device.advance(1s)
   expect table.expire() == Sweep { expired: 1, unremoved: 0 }
-  expect Device.remove.calls.map(call => call.args.entry) == [on(a, 4001)]
-  expect table.outer_port(a) is none and table.outer_port(b) == 4002
+  expect Device.remove.calls.map(call => call.args.entry) == [on(flow_a, 4001)]
+  expect table.outer_port(flow_a) is none and table.outer_port(flow_b) == 4002
 }
 
 test "resumed mappings are evicted in the list's order" {
-  var table = Table.resume(Config { first_port: 4000, last_port: 4001 }, [on(b, 4001), on(a, 4000)])
+  var table =
+    Table.resume(Config { first_port: 4000, last_port: 4001 }, [on(flow_b, 4001), on(flow_a, 4000)])
   Device.advance(299s)
-  expect open(edit table, c) fails Refusal.full
+  expect open(edit table, flow_c) fails Refusal.full
   Device.advance(1s)
-  expect open(edit table, c) fails Refusal.quarantined(2m)
-  expect table.outer_port(b) is none and table.outer_port(a) == 4000
+  expect open(edit table, flow_c) fails Refusal.quarantined(2m)
+  expect table.outer_port(flow_b) is none and table.outer_port(flow_a) == 4000
 }
 
 test "with no quarantine, a resumed table offers a port at once" {
-  var table = Table.resume(Config { ..four_ports, quarantine: 0s }, [on(a, 4000)])
-  expect open(edit table, b) == 4001
+  var table = Table.resume(Config { ..four_ports, quarantine: 0s }, [on(flow_a, 4000)])
+  expect open(edit table, flow_b) == 4001
 }
 
 // Returns why a list is refused, or none if it isn't.
@@ -108,25 +95,27 @@ fn fault_in(entries: [Entry]) -> ResumeError? {
 }
 
 test "a list is refused for a port that's outside the range or shared, or a shared flow" {
-  expect fault_in([on(a, 4000), on(b, 4000)]) == :shared_port(on(b, 4000))
-  expect fault_in([on(a, 4000), on(a, 4001)]) == :shared_flow(on(a, 4001))
-  expect fault_in([on(a, 3999)]) == :out_of_range(on(a, 3999))
-  expect fault_in([on(a, 4004)]) == :out_of_range(on(a, 4004))
-  expect fault_in([on(a, 4000), on(flow_from(2, :tcp), 4000)]) is none
+  expect fault_in([on(flow_a, 4000), on(flow_b, 4000)]) == :shared_port(on(flow_b, 4000))
+  expect fault_in([on(flow_a, 4000), on(flow_a, 4001)]) == :shared_flow(on(flow_a, 4001))
+  expect fault_in([on(flow_a, 3999)]) == :out_of_range(on(flow_a, 3999))
+  expect fault_in([on(flow_a, 4004)]) == :out_of_range(on(flow_a, 4004))
+  expect fault_in([on(flow_a, 4000), on(flow_from(2, :tcp), 4000)]) is none
 }
 
 test "a list's error is the first reason for its first bad entry" {
-  expect fault_in([on(a, 4000), on(a, 4000)]) == :shared_port(on(a, 4000))
-  expect fault_in([on(a, 4000), on(a, 3999)]) == :out_of_range(on(a, 3999))
-  expect fault_in([on(a, 4000), on(a, 4001), on(b, 0)]) == :shared_flow(on(a, 4001))
+  expect fault_in([on(flow_a, 4000), on(flow_a, 4000)]) == :shared_port(on(flow_a, 4000))
+  expect fault_in([on(flow_a, 4000), on(flow_a, 3999)]) == :out_of_range(on(flow_a, 3999))
+  expect fault_in([on(flow_a, 4000), on(flow_a, 4001), on(flow_b, 0)])
+    == :shared_flow(on(flow_a, 4001))
 
   tcp = flow_from(2, :tcp)
-  expect fault_in([on(a, 4000), on(b, 4000), on(tcp, 0)]) == :shared_port(on(b, 4000))
+  expect fault_in([on(flow_a, 4000), on(flow_b, 4000), on(tcp, 0)])
+    == :shared_port(on(flow_b, 4000))
 }
 
 test "a bad config is refused before the list is looked at" {
   config = Config { ..four_ports, icmp_timeout: 0s }
-  expect Table.resume(config, [on(a, 3999)]) fails ConfigError.timeout_not_positive(:icmp)
+  expect Table.resume(config, [on(flow_a, 3999)]) fails ConfigError.timeout_not_positive(:icmp)
 }
 
 type Host = Int where 0 <= it < 4
@@ -141,8 +130,6 @@ type Event =
 
 // When each port last sent a packet or had an entry, as seen from outside the daemon.
 type LastUses = Map<(Protocol, u16), MonotonicTime>
-
-fn place_of(entry: Entry) -> (Protocol, u16) { (entry.flow.protocol, entry.outer_port) }
 
 // Handles a packet from inside. A port that it's newly given has to have had a full rest.
 fn forward(edit table: Table, edit last_uses: LastUses, flow: Flow, outcome: Outcome) {
@@ -182,8 +169,7 @@ fn handle(edit table: Table, edit last_uses: LastUses, event: Event) {
   }
 
   entries = Device.entries()
-  expect Set.of(entries.map(entry => place_of(entry))).size == entries.size
-  expect Set.of(entries.map(entry => entry.flow)).size == entries.size
+  expect_no_clashes(entries)
   for entry in entries { last_uses[place_of(entry)] = Device.now() }
 }
 
