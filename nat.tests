@@ -1,24 +1,9 @@
+// The table's basic rules, on the scripted device. Each other topic has its own file in tests/.
 import sim
 import tasks
-import ./tests/helpers {
-  expect_no_clashes, flow_at, flow_from, host_at, on, open, refusal, try_offer,
-}
+import ./tests/helpers { flow_from, four_ports, on, open, refusal, table_of, try_offer }
 
 with nat
-
-const four_ports = Config { first_port: 4000, last_port: 4003 }
-
-// A table whose ports begin at 4000.
-fn table_of(ports: u16, quarantine: Duration = 10s) -> Table {
-  Table.new(Config {
-    first_port: 4000,
-    last_port: 3999 + ports,
-    tcp_timeout: 60s,
-    udp_timeout: 30s,
-    icmp_timeout: 5s,
-    quarantine,
-  })
-}
 
 test "a config that makes no sense is refused" {
   expect Table.new(Config { first_port: 0 }) fails :port_zero
@@ -405,172 +390,6 @@ test "a request whose eviction fails is refused, though a port finished resting 
   expect try_offer(edit table, flow_from(3)) == 4001
     and Device.remove.calls.size == earlier_removals
   expect table.outer_port(flow_from(1)) is none
-}
-
-test "an eviction that has no time ends the mapping, and leaves its entry for a sweep" {
-  var table = Table.new(Config { first_port: 4000, last_port: 4000, quarantine: 0s })
-  expect open(edit table, flow_from(1)) == 4000
-  Device.advance(5m)
-  expect tasks.limit_waits(0s, () => refusal(edit table, flow_from(2))) == :eviction_failed
-  expect Device.entries() == [on(flow_from(1), 4000)]
-  expect refusal(edit table, flow_from(1)) == :awaiting_removal(4000)
-
-  expect table.expire() == Sweep { expired: 0, unremoved: 0 }
-  expect open(edit table, flow_from(2)) == 4000
-}
-
-test "a time limit ignores the scripted latency" {
-  var table = Table.new()
-  for host in 1..=10 { _ = open(edit table, flow_from(host)) }
-  Device.advance(5m)
-  Device.latency = 10s
-  start = Device.now()
-  expect tasks.limit_waits(1s, () => table.expire()) == Sweep { expired: 10, unremoved: 0 }
-  expect Device.now() - start == 100s
-}
-
-test "a sweep that runs out of time leaves its entries for the next one" {
-  var table = table_of(2)
-  for host in 1..=2 { _ = open(edit table, flow_from(host)) }
-  Device.advance(30s)
-  sweep = tasks.limit_waits(1s, () => {
-    _ = tasks.sleep(2s)
-    table.expire()
-  })
-
-  expect sweep == Sweep { expired: 2, unremoved: 2 } and Device.entries().size == 2
-  expect table.expire() == Sweep { expired: 0, unremoved: 0 } and Device.entries().is_empty()
-}
-
-test "a removal that fails or gets no answer doesn't stop a sweep that has time" {
-  var table = Table.new()
-  for host in 1..=3 { _ = open(edit table, flow_from(host)) }
-  Device.advance(5m)
-  Device.script_removals([:refuses])
-  if each(true, false) {
-    Device.script_removals([:loses_request])
-  } else {
-    Device.remove.answer_next(:timed_out)
-  }
-
-  expect table.expire() == Sweep { expired: 3, unremoved: 2 }
-  expect table.expire() == Sweep { expired: 0, unremoved: 0 } and Device.entries().is_empty()
-}
-
-test "lost calls and replies neither double up a port nor leak one" {
-  var table = table_of(2, quarantine: 0s)
-
-  // No table could notice a call that lands after its entry's removal, so `Device` forbids that.
-  simulate(except: [:late_request], () => {
-    for host in 1..=6 {
-      _ = open(edit table, flow_from(host)) catch _ { 0 }
-      expect_no_clashes(Device.entries())
-      Device.advance(20s)
-      if host % 3 == 0 { _ = table.expire() }
-    }
-  })
-
-  Device.advance(30s)
-  expect table.expire().unremoved == 0 and Device.entries().is_empty()
-  expect open(edit table, flow_from(7)) != open(edit table, flow_from(8))
-}
-
-test "lost calls and replies never let a host have more entries than its limit, or leak its share" {
-  var table = table_of(4)
-  host = host_at(1)
-  table.set_limit(host, :udp, 2)
-
-  // As above, `Device` forbids a call that lands after its entry's removal.
-  simulate(except: [:late_request], () => {
-    for port in 1..=6 {
-      _ = open(edit table, flow_at(host, port)) catch _ { 0 }
-      expect Device.entries().size <= table.usage(host, :udp).count() <= 2
-      Device.advance(20s)
-      if port % 2 == 0 { _ = table.expire() }
-    }
-  })
-
-  Device.advance(30s)
-  expect table.expire().unremoved == 0
-  Device.advance(10s)
-  expect table.hosts(:udp).is_empty()
-}
-
-test "lost calls and replies neither keep a closed mapping alive nor leak its port" {
-  var table = table_of(2, quarantine: 0s)
-
-  // As above, `Device` forbids a call that lands after its entry's removal.
-  simulate(except: [:late_request], () => {
-    for round in 1..=6 {
-      flow = flow_from(round % 2)
-      _ = open(edit table, flow) catch _ { 0 }
-      expect_no_clashes(Device.entries())
-
-      mapped = table.outer_port(flow)
-      expect table.close(flow) == mapped and table.refresh(flow) is none
-      if round % 3 == 0 { expect table.expire().expired == 0 }
-    }
-  })
-
-  expect table.expire() == Sweep { expired: 0, unremoved: 0 } and Device.entries().is_empty()
-  expect open(edit table, flow_from(7)) != open(edit table, flow_from(8))
-}
-
-test "the scripted device follows its script in order, and then works" {
-  entries = List.filled_by(4, at => on(flow_from(at), u16(4000 + at)))
-  Device.script_installs([:refuses, :loses_request])
-  Device.script_installs([:loses_reply])
-  answers = entries.map(entry => Device.install(entry))
-  expect answers == [:failed, :malformed, :malformed, :installed]
-  expect Device.entries() == entries[2..]
-
-  Device.script_removals([:refuses, :loses_request])
-  Device.script_removals([:loses_reply])
-  expect Device.remove(entries[2]) == :failed and Device.entries() == entries[2..]
-  expect Device.remove(entries[2]) == :malformed and Device.entries() == entries[2..]
-  expect Device.remove(entries[2]) == :malformed and Device.entries() == entries[3..]
-  expect Device.remove(entries[2]) == :removed and Device.entries() == entries[3..]
-}
-
-type Pick = Int where 0 <= it < 4
-type Call = install(Pick) | remove(Pick)
-
-fn entry_for(pick: Pick) -> Entry { on(flow_from(pick / 2), u16(pick % 2)) }
-
-test "the scripted device lists its entries in order, as often as each was installed" (
-  calls: List<Call>,
-) {
-  var expected = List<Entry>()
-  for call in calls {
-    match call {
-      :install(pick) => {
-        expect Device.install(entry_for(pick)) == :installed
-        expected.push(entry_for(pick))
-      }
-      :remove(pick) => {
-        expect Device.remove(entry_for(pick)) == :removed
-        expected.retain(entry => entry != entry_for(pick))
-      }
-    }
-
-    expect Device.entries() == expected
-  }
-}
-
-test "a daemon can look back from the scripted device's first time, as from a real clock's" {
-  start = Device.now()
-  expect start - (start - 5s) == 5s
-
-  // This is the usual way to say that a job has never run, and so is due.
-  expect start - MonotonicTime.distant_past() >= 24h
-}
-
-test "the scripted clock moves by just what it's told, either way" (moves: [i32; 4]) {
-  for seconds in moves {
-    before = Device.now()
-    Device.advance(Int(seconds) * 1s)
-    expect Device.now() - before == Int(seconds) * 1s
-  }
 }
 
 test "failures say what went wrong" {

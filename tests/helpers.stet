@@ -1,7 +1,7 @@
 // What the tests share with each other, and with the programs in test/. Those programs can't import
 // a .tests file, so only the helpers that use `expect` are in helpers.tests.
 import addr { Addr }
-import nat { Entry, Flow, Protocol, Refusal, Table }
+import nat { Config, Entry, Flow, Protocol, Refusal, Table }
 
 // The inside host 10.0.0.`number`.
 pub fn host_at(number: Int) -> Addr { :v4(0x0a00_0000 + u32(number)) }
@@ -23,6 +23,20 @@ pub fn flow_from(number: Int, protocol: Protocol = :udp) -> Flow {
 pub fn on(flow: Flow, outer_port: u16) -> Entry { Entry { flow, outer_port } }
 
 pub fn place_of(entry: Entry) -> (Protocol, u16) { (entry.flow.protocol, entry.outer_port) }
+
+pub const four_ports = Config { first_port: 4000, last_port: 4003 }
+
+// A table whose ports begin at 4000, and whose timeouts are short.
+pub fn table_of(ports: u16, quarantine: Duration = 10s) -> Table {
+  Table.new(Config {
+    first_port: 4000,
+    last_port: 3999 + ports,
+    tcp_timeout: 60s,
+    udp_timeout: 30s,
+    icmp_timeout: 5s,
+    quarantine,
+  })
+}
 
 // Offers a flow a port, confirms it and returns it.
 pub fn open(edit table: Table, flow: Flow) -> u16 {

@@ -2,11 +2,9 @@
 import nat {
   Config, ConfigError, Device, Entry, Flow, Outcome, Protocol, Refusal, ResumeError, Sweep, Table,
 }
-import ./helpers { expect_no_clashes, flow_from, on, open, place_of }
+import ./helpers { expect_no_clashes, flow_from, four_ports, on, open, place_of }
 
 with nat
-
-const four_ports = Config { first_port: 4000, last_port: 4003 }
 
 const flow_a = flow_from(2)
 const flow_b = flow_from(3)
