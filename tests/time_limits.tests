@@ -1,9 +1,9 @@
 // Sweeps under a caller's time limit. The scripted device never really waits, so these tests have
 // a device of their own.
-import addr { Addr }
 import nat { Config, Device, Entry, Flow, Protocol, Sweep, Table }
 import random
 import tasks
+import ./helpers { flow_from, open }
 
 // What the device does every time that it's asked to remove a flow's entry.
 type Removal =
@@ -12,15 +12,21 @@ type Removal =
   | refuses
   | hangs
 
-// There's one inside host for each kind of removal.
-fn host_for(removal: Removal) -> Addr { :v4(0x0a00_0002 + u32(Int(removal))) }
+// Helpers can't edit the fields of a fake that waits, so they tell it through this port.
+port Script {
+  set_removal(flow: Flow, removal: Removal)
+}
 
 type WaitingDevice {
   entries: List<Entry> = [],
-  recovered: Flow? = none,  // Its removal works slowly, whatever its host.
+  removals: Map<Flow, Removal> = Map(),
   refusal_takes: Duration = 0s,
   asked: Set<Flow> = Set(),
   failed_retries: Int = 0,
+}
+
+WaitingDevice is Script {
+  fn set_removal(edit self, flow: Flow, removal: Removal) { @removals[flow] = removal }
 }
 
 WaitingDevice is Device {
@@ -32,8 +38,7 @@ WaitingDevice is Device {
   }
 
   fn remove(edit self, entry: Entry) -> Device.remove {
-    host = if entry.flow == @recovered { host_for(:works_slowly) } else { entry.flow.address }
-    answer = answer_for(host, @refusal_takes)
+    answer = carry_out(@removals[entry.flow], @refusal_takes)
     if answer is :removed {
       @entries.retain(other => other != entry)
     } else if @asked.has(entry.flow) {
@@ -45,23 +50,29 @@ WaitingDevice is Device {
   }
 }
 
-fn answer_for(host: Addr, refusal_takes: Duration) -> Device.remove {
-  if host == host_for(:works) { return :removed }
-  if host == host_for(:refuses) {
-    if refusal_takes > 0s { _ = tasks.sleep(refusal_takes) }
-    return :failed
+fn carry_out(removal: Removal, refusal_takes: Duration) -> Device.remove {
+  match removal {
+    :works => :removed
+    :works_slowly => remove_after(600ms)
+    :refuses => {
+      if refusal_takes > 0s { _ = tasks.sleep(refusal_takes) }
+      :failed
+    }
+    :hangs => remove_after(1h)
   }
-
-  takes = if host == host_for(:hangs) { 1h } else { 600ms }
-  if tasks.sleep(takes) is :woke { :removed } else { :canceled }
 }
 
-with Device = WaitingDevice {}
+fn remove_after(wait: Duration) -> Device.remove {
+  if tasks.sleep(wait) is :woke { :removed } else { :canceled }
+}
 
-// Maps a new flow, whose entry's removal will go as given.
-fn open(edit table: Table, protocol: Protocol, removal: Removal) -> Flow {
-  flow = Flow { address: host_for(removal), port: u16(Device.install.calls.size), protocol }
-  table.confirm(table.offer(flow))
+with Device, Script = WaitingDevice {}
+
+// Maps a flow from a new host, whose entry's removal will go as given.
+fn map_new_flow(edit table: Table, protocol: Protocol, removal: Removal) -> Flow {
+  flow = flow_from(Device.install.calls.size, protocol)
+  _ = open(edit table, flow)
+  Script.set_removal(flow, removal)
   flow
 }
 
@@ -73,12 +84,12 @@ fn sweep(edit table: Table) {
 
 test "one removal that hangs doesn't keep every other port out of use" {
   var table = Table.new(Config { first_port: 4000, last_port: 4001 })
-  stuck = open(edit table, :tcp, :hangs)
-  for protocol in [Protocol.tcp, :udp, :udp] { _ = open(edit table, protocol, :works) }
+  stuck = map_new_flow(edit table, :tcp, :hangs)
+  for protocol in [Protocol.tcp, :udp, :udp] { _ = map_new_flow(edit table, protocol, :works) }
 
   for _ in 0..10 { sweep(edit table) }
   expect Device.entries.map(entry => entry.flow) == [stuck]
-  for protocol in [Protocol.tcp, :udp, :udp] { _ = open(edit table, protocol, :works) }
+  for protocol in [Protocol.tcp, :udp, :udp] { _ = map_new_flow(edit table, protocol, :works) }
 }
 
 // The table's first mappings are `waiting`. Before every sweep, it gets the `arrivals` too.
@@ -90,14 +101,15 @@ test "sweeps with a time limit remove every entry that can be removed" (
   var removable = Set<Flow>()
   for mapping in waiting {
     some((protocol, removal)) = mapping else continue
-    flow = open(edit table, protocol, removal)
+    flow = map_new_flow(edit table, protocol, removal)
     if removal is :works | :works_slowly { removable.add(flow) }
   }
 
-  // That's enough for each entry to have a sweep to itself, if the protocols take turns.
-  for _ in 0..Protocol.all.size * waiting.size {
+  // An entry takes at most two sweeps, for its first try and its second chance. A third for each
+  // leaves room for the arrivals that are in the same round.
+  for _ in 0..3 * waiting.size {
     for arrival in arrivals {
-      if arrival is some((protocol, removal)) { _ = open(edit table, protocol, removal) }
+      if arrival is some((protocol, removal)) { _ = map_new_flow(edit table, protocol, removal) }
     }
 
     sweep(edit table)
@@ -118,7 +130,7 @@ fn has_entry(flow: Flow) -> Bool { Device.entries.any(entry => entry.flow == flo
 
 // Leaves 100 entries whose removals have hung through an hour of sweeps, and returns their flows.
 fn hang_for_an_hour(edit table: Table) -> List<Flow> {
-  hung = List.filled_by(100, _ => open(edit table, :udp, :hangs))
+  hung = List.filled_by(100, _ => map_new_flow(edit table, :udp, :hangs))
   _ = tasks.sleep(5m)
   for _ in 0..720 { expect sweep_on_schedule(edit table).unremoved == 100 }
   hung
@@ -127,7 +139,7 @@ fn hang_for_an_hour(edit table: Table) -> List<Flow> {
 test "100 removals that hang don't keep another host's flow out for over ten sweeps" {
   var table = Table.new()
   _ = hang_for_an_hour(edit table)
-  flow = open(edit table, each(Protocol.all), :works)
+  flow = map_new_flow(edit table, each(Protocol.all), :works)
   while sweep_on_schedule(edit table).expired == 0 {}
 
   for _ in 0..10 { _ = sweep_on_schedule(edit table) }
@@ -139,9 +151,9 @@ test "a removal that stops hanging works in the end, though every sweep has a ne
   var table = Table.new()
   hung = hang_for_an_hour(edit table)
   recovered = hung[each(0, 50, 99)]
-  Device.recovered = recovered
+  Script.set_removal(recovered, :works_slowly)
   for _ in 0..400 {
-    _ = open(edit table, :udp, :works)
+    _ = map_new_flow(edit table, :udp, :works)
     _ = sweep_on_schedule(edit table)
   }
 
@@ -153,7 +165,7 @@ test "a removal that stops hanging works in the end, though every sweep has a ne
 
 // Maps a flow with any protocol and one of these removals, and sometimes closes it, in time or not.
 fn open_any(edit table: Table, edit rng: random.Rng, removals: [Removal]) {
-  flow = open(edit table, Protocol.all[rng.below(3)], removals[rng.below(removals.size)])
+  flow = map_new_flow(edit table, Protocol.all[rng.below(3)], removals[rng.below(removals.size)])
   if rng.below(8) == 0 {
     _ = tasks.limit_waits(rng.below(2) * 1s, () => table.close(flow))
   }
@@ -194,14 +206,14 @@ test "new entries don't keep one that was asked about in vain from being removed
   arrivals: [(Protocol, Removal); 2],
 ) {
   var table = Table.new(Config { first_port: 1, last_port: 6 })
-  for (other, removal) in waiting { _ = open(edit table, other, removal) }
-  stuck = open(edit table, protocol, :hangs)
+  for (other, removal) in waiting { _ = map_new_flow(edit table, other, removal) }
+  stuck = map_new_flow(edit table, protocol, :hangs)
   for _ in 0..20 { sweep(edit table) }
 
-  Device.recovered = stuck
+  Script.set_removal(stuck, :works_slowly)
   for _ in 0..60 {
     for (other, removal) in arrivals {
-      _ = open(edit table, other, removal) catch _ { continue }
+      _ = map_new_flow(edit table, other, removal) catch _ { continue }
     }
 
     sweep(edit table)
@@ -212,10 +224,10 @@ test "new entries don't keep one that was asked about in vain from being removed
 
 test "removals that hang hold no other up when sweeps are canceled, and have no time limit" {
   var table = Table.new()
-  for _ in 0..30 { _ = open(edit table, :udp, :hangs) }
+  for _ in 0..30 { _ = map_new_flow(edit table, :udp, :hangs) }
   for _ in 0..100 { sweep_until_canceled(edit table) }
 
-  flow = open(edit table, :udp, :works)
+  flow = map_new_flow(edit table, :udp, :works)
   for _ in 0..=10 { sweep_until_canceled(edit table) }
   expect not has_entry(flow)
 }
