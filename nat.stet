@@ -404,7 +404,7 @@ pub fn Table.offer(edit self, flow: Flow) -> Offer fails Refusal uses Device.now
   claim if before.port_of(flow.inner()) is some(held) {
     identical(self, old self) and Device.remove never called and match before.state(held) {
       :mapped(_, _) => fails :already_mapped(held)
-      :removing(_) => fails :awaiting_removal(held)
+      :awaiting_removal(_) => fails :awaiting_removal(held)
       else => fails :already_offered
     }
   }
@@ -481,7 +481,7 @@ pub fn Table.offer(edit self, flow: Flow) -> Offer fails Refusal uses Device.now
   if ports.port_of(flow.inner()) is some(held) {
     fail match ports.state(held) {
       :mapped(_, _) => :already_mapped(held)
-      :removing(_) => :awaiting_removal(held)
+      :awaiting_removal(_) => :awaiting_removal(held)
       else => :already_offered
     }
   }
@@ -539,7 +539,7 @@ pub fn Table.confirm(edit self, take offer: Offer) fails InstallError
     } else if Device.install returned :failed {
       State.quarantined(@now)
     } else {
-      State.removing(entry.flow.inner())
+      State.awaiting_removal(entry.flow.inner())
     }
 
   claim after Device.install(_) returned _ { Device.now called }
@@ -667,7 +667,7 @@ pub fn Table.close(edit self, flow: Flow) -> u16? uses Device.now, Device.remove
         @state(flow.protocol, port) == :quarantined(@now)
           and @pool(flow.protocol).port_of(flow.inner()) is none
       } else {
-        @state(flow.protocol, port) == :removing(flow.inner())
+        @state(flow.protocol, port) == :awaiting_removal(flow.inner())
       }
   } else {
     identical(self, old self) and Device.now never called and Device.remove never called
@@ -687,7 +687,7 @@ pub fn Table.close(edit self, flow: Flow) -> u16? uses Device.now, Device.remove
 }
 
 // Ends every mapping that has been idle for its whole timeout, and removes its entry. It also tries
-// again to remove each entry that's left over from earlier. Call it every few seconds. If the
+// again to remove each entry that was awaiting removal already. Call it every few seconds. If the
 // caller runs out of time, the entries that are left wait for later sweeps.
 pub fn Table.expire(edit self) -> Sweep uses Device.now, Device.remove {
   // It goes by a time that it read before any removal, so a slow one runs down no timeout.
@@ -700,7 +700,8 @@ pub fn Table.expire(edit self) -> Sweep uses Device.now, Device.remove {
 
   claim not is_in_time()
     or every protocol: Protocol { has_tried_each_removal(@pool(protocol), protocol) }
-  claim (result.unremoved == 0) == every protocol: Protocol { has_no_leftovers(@pool(protocol)) }
+  claim (result.unremoved == 0)
+    == every protocol: Protocol { has_none_awaiting_removal(@pool(protocol)) }
 
   // It never removes a live mapping's entry.
   claim every Device.remove(entry) returned _ {
@@ -720,7 +721,7 @@ pub fn Table.expire(edit self) -> Sweep uses Device.now, Device.remove {
     ends_just_the_idle((old self).pool(protocol), judged[Int(protocol)], now)
   }
 
-  places = leftovers(@pools, @backlog)
+  places = in_sweep_order(@pools, @backlog)
 
   // Sorting a long backlog takes time, which mustn't look like a removal that hung.
   if not @backlog.is_empty() { _ = read_clock(edit @now) }
@@ -735,33 +736,35 @@ pub fn Table.expire(edit self) -> Sweep uses Device.now, Device.remove {
   Sweep { expired, unremoved: places.size - removed.count(is_removed => is_removed) }
 }
 
-// Returns the ports that are waiting for their entries' removal, in the order for a sweep.
-fn leftovers(pools: [Pool; 3], backlog: Backlog<Place>) -> List<Place> {
-  claim are_distinct(result) and are_the_leftovers(result, pools)
+// Returns every place that's awaiting removal, in the order for a sweep.
+fn in_sweep_order(pools: [Pool; 3], backlog: Backlog<Place>) -> List<Place> {
+  claim are_distinct(result) and are_those_awaiting_removal(result, pools)
 
-  var places = revoked(pools, :tcp) + revoked(pools, :udp) + revoked(pools, :icmp)
+  var places = places_awaiting_removal(pools, :tcp)
+    + places_awaiting_removal(pools, :udp)
+    + places_awaiting_removal(pools, :icmp)
   if not backlog.is_empty() { backlog.arrange(edit places) }
   places
 }
 
-fn revoked(pools: [Pool; 3], protocol: Protocol) -> List<Place> {
+fn places_awaiting_removal(pools: [Pool; 3], protocol: Protocol) -> List<Place> {
   claim are_distinct(result)
   claim every place: Place {
-    result.has(place) == (place.protocol == protocol and is_leftover(place, pools))
+    result.has(place) == (place.protocol == protocol and is_awaiting_removal(place, pools))
   }
 
-  pools[Int(protocol)].revoked().map(outer_port => Place { protocol, outer_port })
+  pools[Int(protocol)].awaiting_removal().map(outer_port => Place { protocol, outer_port })
 }
 
 // A call that's made too late comes back `canceled` at once, and the device never gets it. One that
 // takes this long must have got there. (Asking `tasks` instead would need a grant from every user.)
 const shortest_hang = 1ms
 
-// Tries to remove each revoked port's entry, until the caller is out of time. For each one that the
+// Tries to remove each place's entry, until the caller is out of time. For each one that the
 // device was asked about, it returns whether the entry went.
 fn remove_in_turn(edit pools: [Pool; 3], edit now: MonotonicTime, places: [Place]) -> List<Bool> {
   proved require every ports in pools { ports.now() <= now }
-  proved require are_distinct(places) and are_the_leftovers(places, pools)
+  proved require are_distinct(places) and are_those_awaiting_removal(places, pools)
   claim have_only_released(old pools, pools, now)
   claim all_wait_for_removals(old pools, pools)
   claim all_rest_from_removals(pools, old now)
@@ -771,9 +774,9 @@ fn remove_in_turn(edit pools: [Pool; 3], edit now: MonotonicTime, places: [Place
   claim before Device.remove(_) { is_in_time() }
   claim result.size <= places.size
   claim (result.count(is_removed => is_removed) == places.size)
-    == every protocol: Protocol { has_no_leftovers(pools[Int(protocol)]) }
+    == every protocol: Protocol { has_none_awaiting_removal(pools[Int(protocol)]) }
   claim every Device.remove(entry) returned _ {
-    (old pools)[Int(entry.flow.protocol)].state(entry.outer_port) is :removing(_)
+    (old pools)[Int(entry.flow.protocol)].state(entry.outer_port) is :awaiting_removal(_)
   }
 
   var removed = List<Bool>()
@@ -783,8 +786,8 @@ fn remove_in_turn(edit pools: [Pool; 3], edit now: MonotonicTime, places: [Place
     invariant have_only_released(old pools, pools, now)
     invariant all_wait_for_removals(old pools, pools)
     invariant all_rest_from_removals(pools, old now)
-    invariant every i in at..places.size { is_leftover(places[i], pools) }
-    invariant every i in 0..at { removed[i] == not is_leftover(places[i], pools) }
+    invariant every i in at..places.size { is_awaiting_removal(places[i], pools) }
+    invariant every i in 0..at { removed[i] == not is_awaiting_removal(places[i], pools) }
     invariant every i in 0..at {
       has_tried_removal(pools[Int(places[i].protocol)], places[i].protocol, places[i].outer_port)
     }
@@ -800,9 +803,9 @@ fn remove_in_turn(edit pools: [Pool; 3], edit now: MonotonicTime, places: [Place
     removed.push(answer is :removed)
   }
 
-  prove lists_each_leftover(places, pools)
+  prove lists_each_awaiting_removal(places, pools)
   prove (removed.count(is_removed => is_removed) == places.size)
-    == every place in places { not is_leftover(place, pools) }
+    == every place in places { not is_awaiting_removal(place, pools) }
   removed
 }
 
@@ -811,14 +814,15 @@ fn record_answer(edit backlog: Backlog<Place>, place: Place, answer: Device.remo
   if answer is not :removed | :canceled { backlog.record_failure(place) }
 }
 
-// Asks the device to remove a revoked port's entry. The quarantine starts once that's done.
+// Asks the device to remove the entry of a port that's awaiting removal. The quarantine starts once
+// that's done.
 fn remove_entry(
   edit ports: Pool,
   edit now: MonotonicTime,
   protocol: Protocol,
   outer_port: u16,
 ) -> Device.remove {
-  proved require ports.state(outer_port) is :removing(_) and ports.now() <= now
+  proved require ports.state(outer_port) is :awaiting_removal(_) and ports.now() <= now
   spec is_removed = result is :removed
 
   claim Device.remove.calls.size == 1 and Device.remove.calls[0].result == result
@@ -843,7 +847,7 @@ fn remove_entry(
       and ports.port_of(entry.flow.inner()) == if is_removed { none } else { outer_port }
   }
 
-  :removing(inner) = ports.state(outer_port) else panic("the port has been revoked")
+  :awaiting_removal(inner) = ports.state(outer_port) else panic("the port is awaiting removal")
   answer = Device.remove(Entry { flow: flow_of(inner, protocol), outer_port })
   if answer is not :removed { return answer }
 
@@ -936,7 +940,7 @@ fn Table.usage_of(self, host: Addr, protocol: Protocol) -> Usage {
     host,
     offered: hosts.held(host, :offered),
     mapped: hosts.held(host, :mapped),
-    awaiting_removal: hosts.held(host, :removing),
+    awaiting_removal: hosts.held(host, :awaiting_removal),
     resting: hosts.resting(host),
     limit: limit_for(@config, @own_limits, host, protocol),
   }
@@ -992,7 +996,7 @@ spec fn Table.is_usage(self, usage: Usage, protocol: Protocol) -> Bool {
   charges = @pool(protocol).charges()
   usage.offered == held_by(charges, usage.host, :offered)
     and usage.mapped == held_by(charges, usage.host, :mapped)
-    and usage.awaiting_removal == held_by(charges, usage.host, :removing)
+    and usage.awaiting_removal == held_by(charges, usage.host, :awaiting_removal)
     and usage.resting == resting_for(charges, usage.host, @now, @config.quarantine)
     and usage.limit == @limit(usage.host, protocol)
 }
@@ -1031,7 +1035,7 @@ spec fn is_valid_up_to(config: Config, entries: [Entry], end: Int) -> Bool {
 
 // Whether the device may have this entry, as far as the table knows.
 spec fn Table.may_have_entry(self, entry: Entry) -> Bool {
-  @state(entry.flow.protocol, entry.outer_port) is :mapped(inner, _) | :removing(inner)
+  @state(entry.flow.protocol, entry.outer_port) is :mapped(inner, _) | :awaiting_removal(inner)
     and inner == entry.flow.inner()
 }
 
@@ -1069,11 +1073,12 @@ spec fn Table.records_no_traffic(self, before: Table) -> Bool {
   }
 }
 
-// Nothing has changed, except that time has passed and some revoked ports have begun to rest.
+// Nothing has changed, except that time has passed and some ports that were awaiting removal have
+// begun to rest.
 spec fn only_released(before: Pool, after: Pool) -> Bool {
   after.rules == before.rules and after.now() >= before.now() and every port: u16 {
     after.state(port) == before.state(port)
-      or (before.state(port) is :removing(_)
+      or (before.state(port) is :awaiting_removal(_)
         and after.state(port) is :quarantined(freed)
         and freed >= before.now())
   }
@@ -1085,11 +1090,12 @@ spec fn must_evict(ports: Pool, time: MonotonicTime) -> Bool {
     and any port: u16 { ports.is_idle_at(port, time) }
 }
 
-// The mappings that were idle at this time have ended, and only revoked ports have changed besides.
+// The mappings that were idle at this time have ended, and besides them, only ports that were
+// awaiting removal have changed.
 spec fn ends_just_the_idle(before: Pool, after: Pool, time: MonotonicTime) -> Bool {
   every port: u16 {
-    if before.is_idle_at(port, time) or before.state(port) is :removing(_) {
-      after.state(port) is :removing(_) | :quarantined(_)
+    if before.is_idle_at(port, time) or before.state(port) is :awaiting_removal(_) {
+      after.state(port) is :awaiting_removal(_) | :quarantined(_)
     } else {
       after.state(port) == before.state(port)
     }
@@ -1101,18 +1107,19 @@ spec fn is_in_time() -> Bool {
   not Device.install returned :canceled and not Device.remove returned :canceled
 }
 
-spec fn is_leftover(place: Place, pools: [Pool; 3]) -> Bool {
-  pools[Int(place.protocol)].state(place.outer_port) is :removing(_)
+spec fn is_awaiting_removal(place: Place, pools: [Pool; 3]) -> Bool {
+  pools[Int(place.protocol)].state(place.outer_port) is :awaiting_removal(_)
 }
 
-spec fn are_the_leftovers(places: [Place], pools: [Pool; 3]) -> Bool {
-  (every place in places { is_leftover(place, pools) }) and lists_each_leftover(places, pools)
+spec fn are_those_awaiting_removal(places: [Place], pools: [Pool; 3]) -> Bool {
+  (every place in places { is_awaiting_removal(place, pools) })
+    and lists_each_awaiting_removal(places, pools)
 }
 
-spec fn lists_each_leftover(places: [Place], pools: [Pool; 3]) -> Bool {
+spec fn lists_each_awaiting_removal(places: [Place], pools: [Pool; 3]) -> Bool {
   every protocol: Protocol {
     every outer_port: u16 {
-      if pools[Int(protocol)].state(outer_port) is :removing(_) {
+      if pools[Int(protocol)].state(outer_port) is :awaiting_removal(_) {
         places.has(Place { protocol, outer_port })
       }
     }
@@ -1145,17 +1152,17 @@ spec fn all_rest_from_removals(pools: [Pool; 3], start: MonotonicTime) -> Bool {
   }
 }
 
-spec fn has_no_leftovers(ports: Pool) -> Bool {
-  every port: u16 { ports.state(port) is not :removing(_) }
+spec fn has_none_awaiting_removal(ports: Pool) -> Bool {
+  every port: u16 { ports.state(port) is not :awaiting_removal(_) }
 }
 
 spec fn has_tried_each_removal(ports: Pool, protocol: Protocol) -> Bool {
   every port: u16 { has_tried_removal(ports, protocol, port) }
 }
 
-// If the port is still waiting for its entry's removal, the device has been asked in this call.
+// If the port is still awaiting removal, the device has been asked in this call.
 spec fn has_tried_removal(ports: Pool, protocol: Protocol, port: u16) -> Bool {
-  if ports.state(port) is :removing(inner) {
+  if ports.state(port) is :awaiting_removal(inner) {
     Device.remove(Entry { flow: flow_of(inner, protocol), outer_port: port }) called
   }
 }
@@ -1163,8 +1170,8 @@ spec fn has_tried_removal(ports: Pool, protocol: Protocol, port: u16) -> Bool {
 // A port that may have an entry stays out of use until the device says that it removed that entry.
 spec fn waits_for_removals(before: Pool, after: Pool, protocol: Protocol) -> Bool {
   every port: u16 {
-    if before.state(port) is :mapped(inner, _) | :removing(inner) {
-      after.state(port) is :mapped(_, _) | :removing(_)
+    if before.state(port) is :mapped(inner, _) | :awaiting_removal(inner) {
+      after.state(port) is :mapped(_, _) | :awaiting_removal(_)
         or Device.remove(Entry {
           flow: flow_of(inner, protocol),
           outer_port: port,

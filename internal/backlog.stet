@@ -28,12 +28,12 @@ pub fn Backlog.new() -> Backlog<Item> { Backlog {} }
 
 pub fn Backlog.is_empty(self) -> Bool { @due.is_empty() and @retries.is_empty() }
 
-// Puts all of the waiting entries in the order for a sweep. Untried ones that are in the same round
-// keep their order.
-pub fn Backlog.arrange(self, edit waiting: [Item]) {
-  claim is_permutation(waiting, old waiting)
+// Puts all of the entries that are awaiting removal in the order for a sweep. Untried ones that are
+// in the same round keep their order.
+pub fn Backlog.arrange(self, edit items: [Item]) {
+  claim is_permutation(items, old items)
 
-  waiting.sort_by_int(item => @rank(item))
+  items.sort_by_int(item => @rank(item))
 }
 
 fn Backlog.rank(self, item: Item) -> Int {
@@ -42,13 +42,13 @@ fn Backlog.rank(self, item: Item) -> Int {
 }
 
 // Takes the entries as they were arranged, and whether each one that the sweep got to was removed.
-pub fn Backlog.record_sweep(edit self, waiting: [Item], removed: [Bool]) {
-  require removed.size <= waiting.size
+pub fn Backlog.record_sweep(edit self, items: [Item], removed: [Bool]) {
+  require removed.size <= items.size
 
   if removed.is_empty() { return }
   last = removed.size - 1
-  is_last_a_retry = @retries.has(waiting[last])
-  ends_round = @due.is_empty() or not (is_last_a_retry or @due.has(waiting[last]))
+  is_last_a_retry = @retries.has(items[last])
+  ends_round = @due.is_empty() or not (is_last_a_retry or @due.has(items[last]))
 
   if @has_second_chance and (last == 0 or not removed[0]) { @wasted += 1 }
   if ends_round { @wasted_last_round = replace(edit @wasted, 0) }
@@ -58,7 +58,7 @@ pub fn Backlog.record_sweep(edit self, waiting: [Item], removed: [Bool]) {
     and @wasted + @wasted_last_round < max_wasted
 
   settled = if @has_second_chance { last } else { removed.size }
-  for at, item in waiting[..settled] {
+  for at, item in items[..settled] {
     @due.swap_remove(item)
     if removed[at] {
       @retries.swap_remove(item)
@@ -69,7 +69,7 @@ pub fn Backlog.record_sweep(edit self, waiting: [Item], removed: [Bool]) {
   }
 
   if ends_round {
-    @due = Set.of(waiting[settled..].filter(item => not @retries.has(item)))
+    @due = Set.of(items[settled..].filter(item => not @retries.has(item)))
   }
 }
 

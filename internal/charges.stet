@@ -80,7 +80,7 @@ pub proof fn rises_by_one(
 spec fn held_in_all(charges: [Charge], host: Addr) -> Int {
   held_by(charges, host, :offered)
     + held_by(charges, host, :mapped)
-    + held_by(charges, host, :removing)
+    + held_by(charges, host, :awaiting_removal)
 }
 
 // If nothing but the time changes, the host is below the limit from exactly the end of this wait.

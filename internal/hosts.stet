@@ -3,7 +3,7 @@
 import addr { Addr }
 
 // What a port is doing before it begins to rest.
-pub type Stage = offered | mapped | removing
+pub type Stage = offered | mapped | awaiting_removal
 
 const max_ports = 1 << 16
 
@@ -104,15 +104,15 @@ pub fn Hosts.move(edit self, host: Addr, from: Stage, to: Stage) {
 
 // Records that a port's entry is gone, and its quarantine has begun.
 pub fn Hosts.release(edit self, host: Addr, now: MonotonicTime) {
-  proved require @held(host, :removing) > 0 and @has_no_rest_after(now)
-  claim moves_one(old self, self, host, :removing, none) and @has_no_rest_after(now)
+  proved require @held(host, :awaiting_removal) > 0 and @has_no_rest_after(now)
+  claim moves_one(old self, self, host, :awaiting_removal, none) and @has_no_rest_after(now)
   claim every other: Addr {
     @times(other)
       == if other == host { (old self).times(host) + [now] } else { (old self).times(other) }
   }
 
   edit tally = @tallies[host]
-  tally.held[Int(Stage.removing)] -= 1
+  tally.held[Int(Stage.awaiting_removal)] -= 1
   tally.rests.push_back(now)
   tally.peak = max(tally.peak, tally.rests.size)
   @rests.push_back(Rest { host, freed: now })

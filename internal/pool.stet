@@ -1,9 +1,9 @@
 // One protocol's range of outer ports, and the steps that a port can take.
 //
-//     free -> offered -> mapped -> removing -> quarantined -> offered again
+//     free -> offered -> mapped -> awaiting_removal -> quarantined -> offered again
 //
-// An offered port can also go back to free, or straight on to removing if its install goes wrong.
-// When a table resumes, its free ports go straight to quarantined.
+// An offered port can also go back to free, or straight on to awaiting_removal if its install goes
+// wrong. When a table resumes, its free ports go straight to quarantined.
 import addr { Addr, Endpoint }
 import ./charges {
   Charge, count_at, counts_against, counts_are_exact, has_room, rises_by_one, is_counted,
@@ -17,8 +17,8 @@ pub type State =
   | free
   | offered(Endpoint)
   | mapped(Endpoint, MonotonicTime)  // The time is that of the last traffic.
-  | removing(Endpoint)  // The mapping has ended, but the device may still have its entry.
-  | quarantined(MonotonicTime)  // The time is when the port was freed.
+  | awaiting_removal(Endpoint)       // It has no mapping, but the device may still have its entry.
+  | quarantined(MonotonicTime)       // The time is when the port was freed.
 
 pub data Rules { first_port: u16, last_port: u16, timeout: Duration, quarantine: Duration }
   where first_port <= last_port
@@ -28,7 +28,7 @@ pub type Pool {
   queues: Queues,
   // The inner end that last held each slot. It means nothing if the slot is free or quarantined.
   holders: List<Endpoint>,
-  // The slot of each inner end that has an offer, a mapping or an entry that's waiting for removal.
+  // The slot of each inner end that has an offer, a mapping or an entry that's awaiting removal.
   slots: Map<Endpoint, Slot>,
   // Call `end_rests` before reading how many ports a host has.
   pub readonly hosts: Hosts,
@@ -39,11 +39,13 @@ pub type Pool {
   claim @holders.size == @queues.size
   claim every inner, slot in @slots {
     slot < @queues.size
-      and @queues.status(slot) is :offered | :mapped | :removing
+      and @queues.status(slot) is :offered | :mapped | :awaiting_removal
       and @holders[slot] == inner
   }
   claim every slot in 0..@queues.size {
-    if @queues.status(slot) is :offered | :mapped | :removing { @slots.get(@holders[slot]) == slot }
+    if @queues.status(slot) is :offered | :mapped | :awaiting_removal {
+      @slots.get(@holders[slot]) == slot
+    }
   }
   claim @last_hosts.size == @queues.size and @hosts.quarantine == @rules.quarantine
   claim every slot in 0..@queues.size {
@@ -57,7 +59,7 @@ pub type Pool {
 pub fn holder_of(state: State) -> Endpoint? {
   match state {
     :offered(inner) | :mapped(inner, _) => inner
-    :out_of_range | :free | :removing(_) | :quarantined(_) => none
+    :out_of_range | :free | :awaiting_removal(_) | :quarantined(_) => none
   }
 }
 
@@ -87,7 +89,7 @@ pub fn Pool.state(self, port: u16) -> State {
     :free => :free
     :offered => :offered(@holders[slot])
     :mapped => :mapped(@holders[slot], @queues.since(slot))
-    :removing => :removing(@holders[slot])
+    :awaiting_removal => :awaiting_removal(@holders[slot])
     :quarantined => :quarantined(@queues.since(slot))
   }
 }
@@ -95,7 +97,8 @@ pub fn Pool.state(self, port: u16) -> State {
 // Returns the port that's offered or mapped to this inner end, or that may still have its entry.
 pub fn Pool.port_of(self, inner: Endpoint) -> u16? {
   claim every port: u16 {
-    (result == port) == (holder_of(@state(port)) == inner or @state(port) == :removing(inner))
+    (result == port)
+      == (holder_of(@state(port)) == inner or @state(port) == :awaiting_removal(inner))
   }
 
   @port(try @slots.get(inner))
@@ -137,14 +140,14 @@ pub fn Pool.longest_idle(self) -> u16? {
   if @now() - @queues.since(slot) >= @rules.timeout { @port(slot) } else { none }
 }
 
-// Returns the ports that have been revoked but not released, in the order that they were revoked.
-pub fn Pool.revoked(self) -> List<u16> {
-  claim every port: u16 { result.has(port) == (@state(port) is :removing(_)) }
+// Returns the ports that are awaiting removal, in the order that they began to.
+pub fn Pool.awaiting_removal(self) -> List<u16> {
+  claim every port: u16 { result.has(port) == (@state(port) is :awaiting_removal(_)) }
   claim every i in 0..result.size {
     every j in 0..i { result[i] != result[j] }
   }
 
-  @queues.members(:removing).map(slot => @port(slot))
+  @queues.members(:awaiting_removal).map(slot => @port(slot))
 }
 
 // Returns how many ports count against a host.
@@ -238,11 +241,12 @@ pub fn Pool.touch(edit self, port: u16) {
   @queues.set(@slot(port), :mapped)
 }
 
-// Takes a port from its holder. Until it's released, nobody can have it, and the holder can't have
-// another.
+// Takes a port from its holder, and leaves it awaiting removal. Until it's released, nobody can
+// have it, and the holder can't have another.
 pub fn Pool.revoke(edit self, port: u16) {
   proved require holder_of(@state(port)) is not none
-  claim holder_of((old self).state(port)) is some(inner) and @state(port) == :removing(inner)
+  claim holder_of((old self).state(port)) is some(inner)
+    and @state(port) == :awaiting_removal(inner)
   claim only_changed(old self, self, port)
   claim if (old self).state(port) is :mapped(_, _) {
     @queues.count(:mapped) == (old self).queues.count(:mapped) - 1
@@ -251,8 +255,8 @@ pub fn Pool.revoke(edit self, port: u16) {
   slot = @slot(port)
   proof has_room(@hosts, @charges(), slot, @now())
   stage = if @queues.status(slot) is :offered { Stage.offered } else { Stage.mapped }
-  @hosts.move(@holders[slot].address, stage, :removing)
-  @queues.set(slot, :removing)
+  @hosts.move(@holders[slot].address, stage, :awaiting_removal)
+  @queues.set(slot, :awaiting_removal)
   spec charges = charges_of(@queues, @last_hosts)
   proof stays_counted(old @hosts, @hosts, (old self).charges(), charges, slot, @queues.now)
 }
@@ -279,9 +283,10 @@ pub fn Pool.revoke_idle(edit self) -> Int {
   count
 }
 
-// Starts the quarantine of a revoked port, once the device is known to have no entry for it.
+// Starts the quarantine of a port that's awaiting removal, once the device is known to have no
+// entry for it.
 pub fn Pool.release(edit self, port: u16) {
-  proved require @state(port) is :removing(_)
+  proved require @state(port) is :awaiting_removal(_)
   claim @state(port) == :quarantined(@now()) and only_changed(old self, self, port)
 
   slot = @slot(port)
@@ -352,7 +357,7 @@ spec fn charge_of(queues: Queues, last_hosts: [Addr?], slot: Int) -> Charge {
     :free => :nobody
     :offered => :held(host, :offered)
     :mapped => :held(host, :mapped)
-    :removing => :held(host, :removing)
+    :awaiting_removal => :held(host, :awaiting_removal)
     :quarantined => :resting(host, queues.since(slot))
   }
 }
@@ -422,7 +427,7 @@ spec fn Pool.wait_for(self, port: u16) -> Duration? {
 // No port is free or on offer, and none began to rest before this time.
 pub spec fn Pool.is_closed_since(self, start: MonotonicTime) -> Bool {
   @now() >= start and every port: u16 {
-    @state(port) is :out_of_range | :mapped(_, _) | :removing(_)
+    @state(port) is :out_of_range | :mapped(_, _) | :awaiting_removal(_)
       or began_to_rest(@state(port), start)
   }
 }
@@ -451,7 +456,7 @@ spec fn only_revoked_if_idle(before: Pool, after: Pool, port: u16) -> Bool {
   after.state(port) == before.state(port)
     or (before.is_idle(port)
       and before.state(port) is :mapped(inner, _)
-      and after.state(port) == :removing(inner))
+      and after.state(port) == :awaiting_removal(inner))
 }
 
 // What has to be true across any call of a table, whatever the call is for. Table's other claims
@@ -465,11 +470,12 @@ pub spec fn does_no_harm(before: Pool, after: Pool) -> Bool {
       :mapped(inner, last_traffic) => if next is :mapped(holder, traffic) {
         holder == inner and traffic >= last_traffic
       } else {
-        next == :removing(inner)
+        next == :awaiting_removal(inner)
           or began_to_rest(next, before.now())
           or (next is :offered(_) and before.rules.quarantine == 0s)
       }
-      :removing(inner) => next == :removing(inner) or began_to_rest(next, before.now())
+      :awaiting_removal(inner) =>
+        next == :awaiting_removal(inner) or began_to_rest(next, before.now())
       // A port leaves quarantine only when the full time has passed.
       :quarantined(freed) => next == :quarantined(freed)
         or (next is :offered(_) and after.now() - freed >= before.rules.quarantine)

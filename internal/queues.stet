@@ -2,7 +2,7 @@
 // back of a queue whenever its status is set, so the front is the slot that has waited longest.
 // Setting a status and finding a front both take constant time.
 
-pub type Status = free | offered | mapped | removing | quarantined
+pub type Status = free | offered | mapped | awaiting_removal | quarantined
 
 const status_count = 5
 

@@ -150,8 +150,8 @@ fn Model.remove(edit self, entry: Entry, outcome: Outcome) {
 fn Model.request(edit self, flow: Flow, outcome: Outcome) -> Refusal? {
   if @outer_port(flow) is some(port) { return :already_mapped(port) }
   if @offers.any(entry => entry.flow == flow) { return :already_offered }
-  if @unremoved.first_where(entry => entry.flow == flow) is some(leftover) {
-    return :awaiting_removal(leftover.outer_port)
+  if @unremoved.first_where(other => other.flow == flow) is some(entry) {
+    return :awaiting_removal(entry.outer_port)
   }
 
   @read_clock()
