@@ -6,7 +6,7 @@ pub module
 must only panic explicitly
 
 import addr { Addr, Endpoint }
-import ./internal/backlog { Backlog }
+import ./internal/backlog { Attempt, Backlog, Report }
 import ./internal/charges { count_at, counts_are_exact, held_by, is_wait_below, resting_for }
 import ./internal/pool {
   Pool, Rules, State, an_offer_adds_one, does_no_harm, keeps_active_mappings,
@@ -499,10 +499,9 @@ pub fn Table.offer(edit self, flow: Flow) -> Offer fails Refusal uses Device.now
       if before.state(port) is :quarantined(_) { ports.rules.quarantine > 0s }
     }
 
-    ports.revoke(idle)
-    answer = remove_entry(edit ports, edit @now, flow.protocol, idle)
-    record_answer(edit @backlog, Place { protocol: flow.protocol, outer_port: idle }, answer)
-    if answer is not :removed { fail :eviction_failed }
+    place = Place { protocol: flow.protocol, outer_port: idle }
+    is_removed = end_mapping(edit ports, edit @now, edit @backlog, place)
+    if not is_removed { fail :eviction_failed }
   }
 
   // An eviction gives the flow no port, so it's still new.
@@ -679,10 +678,8 @@ pub fn Table.close(edit self, flow: Flow) -> u16? uses Device.now, Device.remove
   }
 
   outer_port = try @outer_port(flow)
-  edit ports = @pools[Int(flow.protocol)]
-  ports.revoke(outer_port)
-  answer = remove_entry(edit ports, edit @now, flow.protocol, outer_port)
-  record_answer(edit @backlog, Place { protocol: flow.protocol, outer_port }, answer)
+  place = Place { protocol: flow.protocol, outer_port }
+  _ = end_mapping(edit @pools[Int(flow.protocol)], edit @now, edit @backlog, place)
   outer_port
 }
 
@@ -724,16 +721,16 @@ pub fn Table.expire(edit self) -> Sweep uses Device.now, Device.remove {
   places = in_sweep_order(@pools, @backlog)
 
   // Sorting a long backlog takes time, which mustn't look like a removal that hung.
-  if not @backlog.is_empty() { _ = read_clock(edit @now) }
-  removed = remove_in_turn(edit @pools, edit @now, places)
+  start = if @backlog.is_empty() { now } else { read_clock(edit @now) }
+  report = remove_in_turn(edit @pools, edit @now, places, start)
   prove have_only_released(judged, @pools, @now)
-  @backlog.record_sweep(places, removed)
+  @backlog.record_sweep(report)
 
   prove every protocol: Protocol {
     ends_just_the_idle((old self).pool(protocol), @pools[Int(protocol)], now)
   }
 
-  Sweep { expired, unremoved: places.size - removed.count(is_removed => is_removed) }
+  Sweep { expired, unremoved: report.unremoved() }
 }
 
 // Returns every place that's awaiting removal, in the order for a sweep.
@@ -756,13 +753,14 @@ fn places_awaiting_removal(pools: [Pool; 3], protocol: Protocol) -> List<Place> 
   pools[Int(protocol)].awaiting_removal().map(outer_port => Place { protocol, outer_port })
 }
 
-// A call that's made too late comes back `canceled` at once, and the device never gets it. One that
-// takes this long must have got there. (Asking `tasks` instead would need a grant from every user.)
-const shortest_hang = 1ms
-
-// Tries to remove each place's entry, until the caller is out of time. For each one that the
-// device was asked about, it returns whether the entry went.
-fn remove_in_turn(edit pools: [Pool; 3], edit now: MonotonicTime, places: [Place]) -> List<Bool> {
+// Tries to remove each place's entry, until the caller is out of time. The first removal is timed
+// from `start`.
+fn remove_in_turn(
+  edit pools: [Pool; 3],
+  edit now: MonotonicTime,
+  places: [Place],
+  start: MonotonicTime,
+) -> Report<Place> {
   proved require every ports in pools { ports.now() <= now }
   proved require are_distinct(places) and are_those_awaiting_removal(places, pools)
   claim have_only_released(old pools, pools, now)
@@ -772,46 +770,77 @@ fn remove_in_turn(edit pools: [Pool; 3], edit now: MonotonicTime, places: [Place
   claim not is_in_time()
     or every protocol: Protocol { has_tried_each_removal(pools[Int(protocol)], protocol) }
   claim before Device.remove(_) { is_in_time() }
-  claim result.size <= places.size
-  claim (result.count(is_removed => is_removed) == places.size)
+  claim result.attempts.size + result.unasked.size == places.size
+  claim (result.unremoved() == 0)
     == every protocol: Protocol { has_none_awaiting_removal(pools[Int(protocol)]) }
   claim every Device.remove(entry) returned _ {
     (old pools)[Int(entry.flow.protocol)].state(entry.outer_port) is :awaiting_removal(_)
   }
 
-  var removed = List<Bool>()
-  start = now
+  var attempts = List<Attempt<Place>>()
   for at, place in places {
-    invariant removed.size == at and is_in_time()
+    invariant attempts.size == at and is_in_time()
     invariant have_only_released(old pools, pools, now)
     invariant all_wait_for_removals(old pools, pools)
     invariant all_rest_from_removals(pools, old now)
     invariant every i in at..places.size { is_awaiting_removal(places[i], pools) }
-    invariant every i in 0..at { removed[i] == not is_awaiting_removal(places[i], pools) }
+    invariant every i in 0..at {
+      attempts[i].is_removed == not is_awaiting_removal(places[i], pools)
+    }
+
     invariant every i in 0..at {
       has_tried_removal(pools[Int(places[i].protocol)], places[i].protocol, places[i].outer_port)
     }
 
     Place { protocol, outer_port } = place
     answer = remove_entry(edit pools[Int(protocol)], edit now, protocol, outer_port)
-    if answer is :canceled {
-      // A removal that hangs until each sweep is canceled mustn't go first forever.
-      if at == 0 and read_clock(edit now) - start >= shortest_hang { removed.push(false) }
-      break
+    is_removed = answer is :removed
+    timed_from = if at == 0 { start } else { none }
+    if is_removed or was_asked_in_vain(answer, edit now, timed_from) {
+      attempts.push(Attempt { item: place, is_removed })
     }
 
-    removed.push(answer is :removed)
+    if answer is :canceled { break }
   }
 
+  report = Report { attempts, unasked: places[attempts.size..] }
   prove lists_each_awaiting_removal(places, pools)
-  prove (removed.count(is_removed => is_removed) == places.size)
-    == every place in places { not is_awaiting_removal(place, pools) }
-  removed
+  prove (report.unremoved() == 0) == every place in places { not is_awaiting_removal(place, pools) }
+  report
 }
 
-// Records how a removal went outside a sweep. The device may never have got one that was canceled.
-fn record_answer(edit backlog: Backlog<Place>, place: Place, answer: Device.remove) {
-  if answer is not :removed | :canceled { backlog.record_failure(place) }
+// Ends a mapping outside a sweep, for a close or an eviction, and returns whether its entry went.
+fn end_mapping(
+  edit ports: Pool,
+  edit now: MonotonicTime,
+  edit backlog: Backlog<Place>,
+  place: Place,
+) -> Bool {
+  proved require ports.state(place.outer_port) is :mapped(_, _) and ports.now() <= now
+
+  ports.revoke(place.outer_port)
+  answer = remove_entry(edit ports, edit now, place.protocol, place.outer_port)
+  if was_asked_in_vain(answer, edit now, timed_from: none) { backlog.record_failure(place) }
+  answer is :removed
+}
+
+// A call that's made too late comes back `canceled` at once, and the device never gets it. One that
+// takes this long must have got there. (Asking `tasks` instead would need a grant from every user.)
+const shortest_hang = 1ms
+
+// Whether the device got a removal and didn't do it, which makes the entry a retry. One that was
+// canceled counts only if it was timed and has hung. A sweep times its first, since one that hangs
+// until each sweep is canceled mustn't go first forever.
+fn was_asked_in_vain(
+  answer: Device.remove,
+  edit now: MonotonicTime,
+  timed_from: MonotonicTime?,
+) -> Bool {
+  match answer {
+    :removed => false
+    :failed | :timed_out | :malformed => true
+    :canceled => timed_from is some(start) and read_clock(edit now) - start >= shortest_hang
+  }
 }
 
 // Asks the device to remove the entry of a port that's awaiting removal. The quarantine starts once

@@ -14,6 +14,19 @@
 // turn's two sweeps, that makes the ten for which an untried entry can be held up.
 const max_wasted = 8
 
+// A removal that the device was asked for.
+pub data Attempt<Item: Plain> { item: Item, is_removed: Bool }
+
+// What one sweep did with the entries, in the order that they were arranged.
+pub data Report<Item: Plain> {
+  attempts: List<Attempt<Item>>,
+  unasked: [Item],  // The sweep ran out of time before it asked about these.
+}
+
+pub fn Report.unremoved(self) -> Int {
+  @attempts.count(attempt => not attempt.is_removed) + @unasked.size
+}
+
 pub type Backlog<Item: Key + Plain> {
   due: Set<Item> = Set(),
   // Each entry that has been tried in vain has a ticket, and the lowest goes first.
@@ -41,35 +54,34 @@ fn Backlog.rank(self, item: Item) -> Int {
   @retries.get(item) else Int.max_value()
 }
 
-// Takes the entries as they were arranged, and whether each one that the sweep got to was removed.
-pub fn Backlog.record_sweep(edit self, items: [Item], removed: [Bool]) {
-  require removed.size <= items.size
+pub fn Backlog.record_sweep(edit self, report: Report<Item>) {
+  attempts = report.attempts
+  if attempts.is_empty() { return }
+  last = attempts.size - 1
+  is_last_a_retry = @retries.has(attempts[last].item)
+  ends_round = @due.is_empty() or not (is_last_a_retry or @due.has(attempts[last].item))
 
-  if removed.is_empty() { return }
-  last = removed.size - 1
-  is_last_a_retry = @retries.has(items[last])
-  ends_round = @due.is_empty() or not (is_last_a_retry or @due.has(items[last]))
-
-  if @has_second_chance and (last == 0 or not removed[0]) { @wasted += 1 }
+  if @has_second_chance and (last == 0 or not attempts[0].is_removed) { @wasted += 1 }
   if ends_round { @wasted_last_round = replace(edit @wasted, 0) }
   @has_second_chance = last > 0
-    and not removed[last]
+    and not attempts[last].is_removed
     and not is_last_a_retry
     and @wasted + @wasted_last_round < max_wasted
 
-  settled = if @has_second_chance { last } else { removed.size }
-  for at, item in items[..settled] {
-    @due.swap_remove(item)
-    if removed[at] {
-      @retries.swap_remove(item)
-    } else if at == 0 or not @retries.has(item) {
+  settled = if @has_second_chance { last } else { attempts.size }
+  for at, attempt in attempts[..settled] {
+    @due.swap_remove(attempt.item)
+    if attempt.is_removed {
+      @retries.swap_remove(attempt.item)
+    } else if at == 0 or not @retries.has(attempt.item) {
       // Any other retry keeps its ticket, so that it gets to lead a sweep in the end.
-      @record_failure(item)
+      @record_failure(attempt.item)
     }
   }
 
   if ends_round {
-    @due = Set.of(items[settled..].filter(item => not @retries.has(item)))
+    @due = Set.of(report.unasked.filter(item => not @retries.has(item)))
+    if @has_second_chance { @due.add(attempts[last].item) }
   }
 }
 

@@ -17,10 +17,10 @@ fn Sweeper.order(self) -> List<Int> {
 // Runs a sweep that has time for just these tries.
 fn Sweeper.sweep(edit self, tries: [Try]) {
   order = @order()
-  @backlog.record_sweep(order, tries.map(one => one is :works))
-  for at, one in tries {
-    if one is :works { @entries.retain(entry => entry != order[at]) }
-  }
+  attempts =
+    List.filled_by(tries.size, at => Attempt { item: order[at], is_removed: tries[at] is :works })
+  @backlog.record_sweep(Report { attempts, unasked: order[tries.size..] })
+  @entries.retain(item => not attempts.has(Attempt { item, is_removed: true }))
 }
 
 // Adds an entry whose removal didn't work outside a sweep, as a close's may not.
