@@ -221,8 +221,7 @@ pub unique type Table {
   claim every pub method {
     before Device.remove(_) { is_in_time() }
   }
-  // A quarantine is dated by a reading of the clock that's made after the entry's removal. The
-  // methods that are left out can't remove one, as their `uses` lists show.
+  // The methods that are left out here can't remove an entry, as their `uses` lists show.
   claim every pub method except [
     confirm,
     abandon,
@@ -233,11 +232,7 @@ pub unique type Table {
     usage,
     hosts,
   ] {
-    after Device.remove(entry) returned :removed {
-      any Device.now() returned time {
-        rests_from(@pool(entry.flow.protocol), entry.outer_port, max(old @now, time))
-      }
-    }
+    every protocol: Protocol { rests_from_removals(@pool(protocol), protocol, old @now) }
   }
   // An offer never times out, and the two calls that finish one leave the others alone.
   claim every pub method except [confirm, abandon] { @keeps_offers(old self) }
@@ -765,7 +760,7 @@ fn remove_in_turn(
   proved require are_distinct(places) and are_those_awaiting_removal(places, pools)
   claim have_only_released(old pools, pools, now)
   claim all_wait_for_removals(old pools, pools)
-  claim all_rest_from_removals(pools, old now)
+  claim every protocol: Protocol { rests_from_removals(pools[Int(protocol)], protocol, old now) }
   claim keeps_device_time(old now, now)
   claim not is_in_time()
     or every protocol: Protocol { has_tried_each_removal(pools[Int(protocol)], protocol) }
@@ -782,7 +777,10 @@ fn remove_in_turn(
     invariant attempts.size == at and is_in_time()
     invariant have_only_released(old pools, pools, now)
     invariant all_wait_for_removals(old pools, pools)
-    invariant all_rest_from_removals(pools, old now)
+    invariant every protocol: Protocol {
+      rests_from_removals(pools[Int(protocol)], protocol, old now)
+    }
+
     invariant every i in at..places.size { is_awaiting_removal(places[i], pools) }
     invariant every i in 0..at {
       attempts[i].is_removed == not is_awaiting_removal(places[i], pools)
@@ -856,7 +854,7 @@ fn remove_entry(
 
   claim Device.remove.calls.size == 1 and Device.remove.calls[0].result == result
   claim has_tried_removal(ports, protocol, outer_port)
-  claim rests_from_removals(ports, old now)
+  claim rests_from_removals(ports, protocol, old now)
   claim ports.rules == old ports.rules and keeps_device_time(old now, now)
   claim if is_removed {
     ports.now() == now
@@ -1173,14 +1171,6 @@ spec fn all_wait_for_removals(before: [Pool; 3], after: [Pool; 3]) -> Bool {
   }
 }
 
-spec fn all_rest_from_removals(pools: [Pool; 3], start: MonotonicTime) -> Bool {
-  after Device.remove(entry) returned :removed {
-    any Device.now() returned time {
-      rests_from(pools[Int(entry.flow.protocol)], entry.outer_port, max(start, time))
-    }
-  }
-}
-
 spec fn has_none_awaiting_removal(ports: Pool) -> Bool {
   every port: u16 { ports.state(port) is not :awaiting_removal(_) }
 }
@@ -1216,9 +1206,11 @@ spec fn rests_from(ports: Pool, port: u16, earliest: MonotonicTime) -> Bool {
     or (ports.state(port) is :offered(_) and ports.rules.quarantine == 0s)
 }
 
-spec fn rests_from_removals(ports: Pool, start: MonotonicTime) -> Bool {
+// A quarantine is dated by a reading of the clock that's made after the entry's removal.
+spec fn rests_from_removals(ports: Pool, protocol: Protocol, start: MonotonicTime) -> Bool {
   after Device.remove(entry) returned :removed {
-    any Device.now() returned time { rests_from(ports, entry.outer_port, max(start, time)) }
+    entry.flow.protocol != protocol
+      or any Device.now() returned time { rests_from(ports, entry.outer_port, max(start, time)) }
   }
 }
 
