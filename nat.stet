@@ -732,11 +732,10 @@ pub fn Table.expire(edit self) -> Sweep uses Device.now, Device.remove {
 fn in_sweep_order(pools: [Pool; 3], backlog: Backlog<Place>) -> List<Place> {
   claim are_distinct(result) and are_those_awaiting_removal(result, pools)
 
-  var places = places_awaiting_removal(pools, :tcp)
+  places = places_awaiting_removal(pools, :tcp)
     + places_awaiting_removal(pools, :udp)
     + places_awaiting_removal(pools, :icmp)
-  if not backlog.is_empty() { backlog.arrange(edit places) }
-  places
+  if backlog.is_empty() { places } else { backlog.arrange(places) }
 }
 
 fn places_awaiting_removal(pools: [Pool; 3], protocol: Protocol) -> List<Place> {
@@ -773,6 +772,7 @@ fn remove_in_turn(
   }
 
   var attempts = List<Attempt<Place>>()
+  attempts.reserve(places.size)
   for at, place in places {
     invariant attempts.size == at and is_in_time()
     invariant have_only_released(old pools, pools, now)

@@ -8,11 +8,7 @@ type Sweeper { backlog: Backlog<Int> = Backlog(), entries: List<Int> = [] }
 fn sweeper_of(entries: [Int]) -> Sweeper { Sweeper { entries } }
 
 // The order in which the next sweep would ask about the entries.
-fn Sweeper.order(self) -> List<Int> {
-  var order = copy @entries
-  @backlog.arrange(edit order)
-  order
-}
+fn Sweeper.order(self) -> List<Int> { @backlog.arrange(@entries) }
 
 // Runs a sweep that has time for just these tries.
 fn Sweeper.sweep(edit self, tries: [Try]) {
