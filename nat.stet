@@ -774,7 +774,12 @@ fn remove_in_turn(
   var attempts = List<Attempt<Place>>()
   attempts.reserve(places.size)
   for at, place in places {
-    invariant attempts.size == at and is_in_time()
+    invariant attempts.size == at
+    invariant is_in_time()
+    invariant every Device.remove(entry) returned _ {
+      (old pools)[Int(entry.flow.protocol)].state(entry.outer_port) is :awaiting_removal(_)
+    }
+
     invariant have_only_released(old pools, pools, now)
     invariant all_wait_for_removals(old pools, pools)
     invariant every protocol: Protocol {
@@ -792,12 +797,19 @@ fn remove_in_turn(
 
     Place { protocol, outer_port } = place
     answer = remove_entry(edit pools[Int(protocol)], edit now, protocol, outer_port)
+    prove have_only_released(old pools, pools, now)
+    prove all_wait_for_removals(old pools, pools)
+    prove every i in 0..=at {
+      has_tried_removal(pools[Int(places[i].protocol)], places[i].protocol, places[i].outer_port)
+    }
+
     is_removed = answer is :removed
     timed_from = if at == 0 { start } else { none }
     if is_removed or was_asked_in_vain(answer, edit now, timed_from) {
       attempts.push(Attempt { item: place, is_removed })
     }
 
+    prove have_only_released(old pools, pools, now)
     if answer is :canceled { break }
   }
 
@@ -815,6 +827,26 @@ fn end_mapping(
   place: Place,
 ) -> Bool {
   proved require ports.state(place.outer_port) is :mapped(_, _) and ports.now() <= now
+  claim result == Device.remove returned :removed
+  claim Device.remove.calls.size == 1
+  claim (old ports).state(place.outer_port) is :mapped(inner, _)
+    and Device.remove(Entry {
+      flow: flow_of(inner, place.protocol),
+      outer_port: place.outer_port,
+    }) called
+    and ports.state(place.outer_port)
+      == if result { State.quarantined(now) } else { State.awaiting_removal(inner) }
+  claim every other: u16 {
+    other == place.outer_port or ports.state(other) == (old ports).state(other)
+  }
+
+  claim every Device.remove(entry) returned _ {
+    entry.flow.protocol == place.protocol
+      and entry.outer_port == place.outer_port
+      and ports.port_of(entry.flow.inner()) == if result { none } else { place.outer_port }
+  }
+
+  claim waits_for_removals(old ports, ports, place.protocol)
 
   ports.revoke(place.outer_port)
   answer = remove_entry(edit ports, edit now, place.protocol, place.outer_port)
@@ -834,6 +866,13 @@ fn was_asked_in_vain(
   edit now: MonotonicTime,
   timed_from: MonotonicTime?,
 ) -> Bool {
+  claim now >= old now
+  claim keeps_device_time(old now, now)
+  claim if answer is not :canceled { result == (answer is not :removed) }
+  claim if answer is not :canceled or timed_from is none {
+    now == old now and Device.now never called
+  }
+
   match answer {
     :removed => false
     :failed | :timed_out | :malformed => true
