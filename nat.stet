@@ -311,7 +311,7 @@ pub fn Table.resume(config: Config, entries: [Entry]) -> Table fails ConfigError
   }
 
   claim if succeeds {
-    every protocol: Protocol { result.pool(protocol).is_closed_since(result.now) }
+    every protocol: Protocol { result.pool(protocol).is_in_restart_rest(result.now) }
   }
 
   // The ports that rest count against nobody, and no host has its own limit.

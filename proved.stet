@@ -11,8 +11,13 @@ pub proof fn lookups_agree(table: Table, flow: Flow, port: u16) {
   claim (table.outer_port(flow) == port) == (table.inner_flow(flow.protocol, port) == flow)
 }
 
-// `resume` closes every pool, and no call does harm. So nothing is offered for a full quarantine.
-pub proof fn a_closed_pool_stays_closed(before: Pool, after: Pool, start: MonotonicTime) {
-  require before.is_closed_since(start) and does_no_harm(before, after)
-  claim after.is_closed_since(start) or after.now() - start >= before.rules.quarantine
+// `resume` starts this rest in every pool, and no call does harm. So after a restart, nothing is
+// offered for a full quarantine.
+pub proof fn a_restart_rest_lasts_a_full_quarantine(
+  before: Pool,
+  after: Pool,
+  start: MonotonicTime,
+) {
+  require before.is_in_restart_rest(start) and does_no_harm(before, after)
+  claim after.is_in_restart_rest(start) or after.now() - start >= before.rules.quarantine
 }

@@ -55,14 +55,6 @@ pub type Pool {
   }
   claim is_counted(@hosts, charges_of(@queues, @last_hosts), @queues.now)
 
-// Returns the inner end that has the use of a port, by an offer or a mapping.
-pub fn holder_of(state: State) -> Endpoint? {
-  match state {
-    :offered(inner) | :mapped(inner, _) => inner
-    :out_of_range | :free | :awaiting_removal(_) | :quarantined(_) => none
-  }
-}
-
 pub fn Pool.new(rules: Rules) -> Pool {
   claim result.rules == rules and result.now() == MonotonicTime.distant_past()
   claim every port: u16 {
@@ -334,6 +326,16 @@ fn Pool.port(self, slot: Slot) -> u16 {
   u16(@rules.first_port + slot)
 }
 
+// Only claims and proofs use the definitions below.
+
+// The inner end that has the use of a port, by an offer or a mapping.
+spec fn holder_of(state: State) -> Endpoint? {
+  match state {
+    :offered(inner) | :mapped(inner, _) => inner
+    :out_of_range | :free | :awaiting_removal(_) | :quarantined(_) => none
+  }
+}
+
 // The host that a port was last offered to, unless that offer was abandoned.
 pub spec fn Pool.last_host(self, port: u16) -> Addr? {
   try @last_hosts.get(Int(port) - Int(@rules.first_port))
@@ -424,8 +426,9 @@ spec fn Pool.wait_for(self, port: u16) -> Duration? {
   @rules.quarantine - (@now() - freed)
 }
 
-// No port is free or on offer, and none began to rest before this time.
-pub spec fn Pool.is_closed_since(self, start: MonotonicTime) -> Bool {
+// The pool is still in the rest that follows a restart at this time: no port is free or on offer,
+// and none began to rest earlier.
+pub spec fn Pool.is_in_restart_rest(self, start: MonotonicTime) -> Bool {
   @now() >= start and every port: u16 {
     @state(port) is :out_of_range | :mapped(_, _) | :awaiting_removal(_)
       or began_to_rest(@state(port), start)
