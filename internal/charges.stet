@@ -131,18 +131,47 @@ pub proof fn counts_are_exact(hosts: Hosts, charges: [Charge], now: MonotonicTim
 }
 
 // A port is among those at its own stage, and leaves room for itself at any other.
-pub proof fn has_room(hosts: Hosts, charges: [Charge], slot: Int, now: MonotonicTime) {
-  require is_counted(hosts, charges, now) and 0 <= slot < charges.size
-  claim hosts.has_no_rest_after(now)
-  claim if charges[slot] is :held(host, stage) { hosts.held(host, stage) > 0 }
-  claim every host: Addr {
-    every stage: Stage {
-      charges[slot] == :held(host, stage) or hosts.held(host, stage) < charges.size
+pub spec fn has_room(hosts: Hosts, charges: [Charge], slot: Int, now: MonotonicTime) -> Bool {
+  hosts.has_no_rest_after(now)
+    and (if charges[slot] is :held(host, stage) { hosts.held(host, stage) > 0 })
+    and every host: Addr {
+      every stage: Stage {
+        charges[slot] == :held(host, stage) or hosts.held(host, stage) < charges.size
+      }
     }
-  }
 }
 
-// The counts stay right if they change just as one port's charge does.
+// Only one port's charge has changed, and the running counts have changed just as it has.
+pub spec fn follows_one_port(
+  before: Hosts,
+  after: Hosts,
+  was: [Charge],
+  charges: [Charge],
+  slot: Int,
+  now: MonotonicTime,
+) -> Bool {
+  0 <= slot < was.size
+    and charges.size == was.size
+    and (every other in 0..was.size { other == slot or charges[other] == was[other] })
+    and after.quarantine == before.quarantine
+    and after.has_no_rest_after(now)
+    and (every host: Addr {
+      every stage: Stage {
+        after.held(host, stage) - before.held(host, stage)
+          == Int(charges[slot] == :held(host, stage)) - Int(was[slot] == :held(host, stage))
+      }
+    })
+    and (if was[slot] is :resting(_, freed) { now - freed >= before.quarantine })
+    and every host: Addr {
+      after.times(host)
+        == if charges[slot] is :resting(owner, freed) and owner == host {
+          before.times(host) + [freed]
+        } else {
+          before.times(host)
+        }
+    }
+}
+
 pub proof fn stays_counted(
   before: Hosts,
   after: Hosts,
@@ -151,26 +180,7 @@ pub proof fn stays_counted(
   slot: Int,
   now: MonotonicTime,
 ) {
-  require is_counted(before, was, now) and 0 <= slot < was.size and charges.size == was.size
-  require every other in 0..was.size { other == slot or charges[other] == was[other] }
-  require after.quarantine == before.quarantine and after.has_no_rest_after(now)
-  require every host: Addr {
-    every stage: Stage {
-      after.held(host, stage) - before.held(host, stage)
-        == Int(charges[slot] == :held(host, stage)) - Int(was[slot] == :held(host, stage))
-    }
-  }
-
-  require if was[slot] is :resting(_, freed) { now - freed >= before.quarantine }
-  require every host: Addr {
-    after.times(host)
-      == if charges[slot] is :resting(owner, freed) and owner == host {
-        before.times(host) + [freed]
-      } else {
-        before.times(host)
-      }
-  }
-
+  require is_counted(before, was, now) and follows_one_port(before, after, was, charges, slot, now)
   claim is_counted(after, charges, now)
 
   prove charges == was.with_item_at(slot, charges[slot])

@@ -7,7 +7,7 @@
 import addr { Addr, Endpoint }
 import ./charges {
   Charge, count_at, counts_against, counts_are_exact, has_room, rises_by_one, is_counted,
-  is_wait_below, stays_counted,
+  is_wait_below, stays_counted, follows_one_port,
 }
 import ./hosts { Hosts, Stage }
 import ./queues { Queues, Slot }
@@ -185,14 +185,12 @@ pub fn Pool.offer(edit self, port: u16, inner: Endpoint) {
   claim @last_hosts == (old @last_hosts).with_item_at(@slot(port), inner.address)
 
   slot = @slot(port)
-  proof has_room(@hosts, @charges(), slot, @now())
+  proof counts_follow_step(self, slot)
   @queues.set(slot, :offered)
   @holders[slot] = inner
   @slots[inner] = slot
   @hosts.offer(inner.address)
   @last_hosts = proof_only(@last_hosts.with_item_at(slot, inner.address))
-  spec charges = charges_of(@queues, @last_hosts)
-  proof stays_counted(old @hosts, @hosts, (old self).charges(), charges, slot, @queues.now)
 }
 
 pub fn Pool.abandon(edit self, port: u16) {
@@ -201,13 +199,11 @@ pub fn Pool.abandon(edit self, port: u16) {
   claim @last_hosts == (old @last_hosts).with_item_at(@slot(port), none)
 
   slot = @slot(port)
-  proof has_room(@hosts, @charges(), slot, @now())
+  proof counts_follow_step(self, slot)
   @queues.set(slot, :free)
   @slots.swap_remove(@holders[slot])
   @hosts.abandon(@holders[slot].address)
   @last_hosts = proof_only(@last_hosts.with_item_at(slot, none))
-  spec charges = charges_of(@queues, @last_hosts)
-  proof stays_counted(old @hosts, @hosts, (old self).charges(), charges, slot, @queues.now)
 }
 
 // Turns an offer into a mapping, and starts its timeout.
@@ -217,11 +213,9 @@ pub fn Pool.confirm(edit self, port: u16) {
   claim only_changed(old self, self, port)
 
   slot = @slot(port)
-  proof has_room(@hosts, @charges(), slot, @now())
+  proof counts_follow_step(self, slot)
   @queues.set(slot, :mapped)
   @hosts.move(@holders[slot].address, :offered, :mapped)
-  spec charges = charges_of(@queues, @last_hosts)
-  proof stays_counted(old @hosts, @hosts, (old self).charges(), charges, slot, @queues.now)
 }
 
 // Records traffic, which keeps a mapping alive.
@@ -245,12 +239,10 @@ pub fn Pool.revoke(edit self, port: u16) {
   }
 
   slot = @slot(port)
-  proof has_room(@hosts, @charges(), slot, @now())
+  proof counts_follow_step(self, slot)
   stage = if @queues.status(slot) is :offered { Stage.offered } else { Stage.mapped }
   @hosts.move(@holders[slot].address, stage, :awaiting_removal)
   @queues.set(slot, :awaiting_removal)
-  spec charges = charges_of(@queues, @last_hosts)
-  proof stays_counted(old @hosts, @hosts, (old self).charges(), charges, slot, @queues.now)
 }
 
 // Revokes the port of every mapping that has reached its timeout, and returns how many there were.
@@ -282,12 +274,10 @@ pub fn Pool.release(edit self, port: u16) {
   claim @state(port) == :quarantined(@now()) and only_changed(old self, self, port)
 
   slot = @slot(port)
-  proof has_room(@hosts, @charges(), slot, @now())
+  proof counts_follow_step(self, slot)
   @queues.set(slot, :quarantined)
   @slots.swap_remove(@holders[slot])
   @hosts.release(@holders[slot].address, @queues.now)
-  spec charges = charges_of(@queues, @last_hosts)
-  proof stays_counted(old @hosts, @hosts, (old self).charges(), charges, slot, @queues.now)
 }
 
 // Starts the quarantine of every free port, lowest first. They count against nobody.
@@ -361,6 +351,23 @@ spec fn charge_of(queues: Queues, last_hosts: [Addr?], slot: Int) -> Charge {
     :mapped => :held(host, :mapped)
     :awaiting_removal => :held(host, :awaiting_removal)
     :quarantined => :resting(host, queues.since(slot))
+  }
+}
+
+// Each step that moves a slot to another status starts with this lemma. It shows that the step can
+// take one from the host's old count and add one to its new count, and that once it has, Pool's
+// `is_counted` holds again.
+proof fn counts_follow_step(pool: Pool, slot: Slot) {
+  require slot < pool.queues.size
+  claim has_room(pool.hosts, pool.charges(), slot, pool.now())
+  claim every hosts: Hosts {
+    every charges: List<Charge> {
+      if follows_one_port(pool.hosts, hosts, pool.charges(), charges, slot, pool.now()) {
+        is_counted(hosts, charges, pool.now())
+      }
+    }
+  } by {
+    stays_counted(pool.hosts, hosts, pool.charges(), charges, slot, pool.now())
   }
 }
 
