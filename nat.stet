@@ -12,6 +12,9 @@ import ./internal/pool {
   Pool, Rules, State, an_offer_adds_one, does_no_harm, keeps_active_mappings,
 }
 
+part table/errors
+part table/starting
+
 // Each protocol has the whole range of ports to itself. For ICMP, the port is the query's id.
 pub type Protocol = tcp | udp | icmp
 
@@ -62,81 +65,6 @@ pub fn Config.limit(self, protocol: Protocol) -> u16? uses nothing {
     :tcp => @tcp_limit
     :udp => @udp_limit
     :icmp => @icmp_limit
-  }
-}
-
-pub type ConfigError =
-  | port_zero
-  | empty_range
-  | timeout_not_positive(Protocol)
-  | negative_quarantine
-
-ConfigError is Shown {
-  fn text(self) -> Text {
-    match self {
-      :port_zero => "first_port can't be 0"
-      :empty_range => "last_port can't be below first_port"
-      :timeout_not_positive(protocol) => "{protocol.name}_timeout has to be more than 0"
-      :negative_quarantine => "quarantine can't be negative"
-    }
-  }
-}
-
-// Why a table can't resume with a list of entries. It holds the first entry that's at fault.
-pub type ResumeError =
-  | out_of_range(Entry)
-  | shared_port(Entry)  // An earlier entry has the same port and protocol.
-  | shared_flow(Entry)  // An earlier entry has the same flow.
-
-ResumeError is Shown {
-  fn text(self) -> Text {
-    match self {
-      :out_of_range(entry) => "the entry on {port_name(entry)} is outside the range"
-      :shared_port(entry) => "an earlier entry is on {port_name(entry)} too"
-      :shared_flow(entry) => "the entry on {port_name(entry)} has the same flow as an earlier one"
-    }
-  }
-}
-
-fn port_name(entry: Entry) -> Text { "{entry.flow.protocol.name} port {entry.outer_port}" }
-
-// Why a flow wasn't offered a port.
-pub type Refusal =
-  | already_mapped(u16)  // It has this outer port.
-  | already_offered
-  | awaiting_removal(u16)  // Its old entry, on this port, may be there until `expire` removes it.
-  | quarantined(Duration)  // No port is available, but one leaves quarantine after this long.
-  | eviction_failed  // The device may still have the evicted entry, so `expire` will try again.
-  | full  // Every port is in use, and no mapping has reached its timeout.
-  // Its host's count has reached this limit. The wait is how long until enough of the host's ports
-  // have rested to bring it below, or none if all of those that are resting wouldn't be enough.
-  | at_limit(u16, Duration?)
-
-Refusal is Shown {
-  fn text(self) -> Text {
-    match self {
-      :already_mapped(outer_port) => "the flow is already mapped to port {outer_port}"
-      :already_offered => "the flow already has an offer"
-      :awaiting_removal(outer_port) => "the flow's old entry on port {outer_port} isn't removed yet"
-      :quarantined(wait) => "no outer port leaves quarantine for another {wait}"
-      :eviction_failed => "the device didn't remove the evicted mapping's entry"
-      :full => "every outer port is in use"
-      :at_limit(limit, none) => "the host has reached its limit of {limit}"
-      :at_limit(limit, some(wait)) => "the host has reached its limit of {limit} for another {wait}"
-    }
-  }
-}
-
-// Why a confirmed offer didn't become a mapping. After `failed` the flow can ask for a new offer at
-// once, and after `no_answer` it has to wait until `expire` has had the entry removed.
-pub type InstallError = failed | no_answer
-
-InstallError is Shown {
-  fn text(self) -> Text {
-    match self {
-      :failed => "the device couldn't install the entry"
-      :no_answer => "the device didn't say whether it installed the entry"
-    }
   }
 }
 
@@ -248,140 +176,6 @@ pub unique type Table {
     }
   }
   claim every pub method except [set_limit, clear_limit] { identical(@own_limits, old @own_limits) }
-
-// Makes a table whose ports are all free. If another table has used the device, call `resume`.
-pub fn Table.new(config: Config = Config {}) -> Table fails ConfigError uses nothing {
-  claim succeeds == config.is_valid()
-  claim if fails ConfigError(fault) { config.has_fault(fault) }
-  claim if succeeds { result.config == config and result.own_limits.is_empty() }
-
-  // Its time never goes back, so any later start could hide the device's clock.
-  claim if succeeds { result.now == MonotonicTime.distant_past() }
-  claim if succeeds {
-    every protocol: Protocol {
-      every port in config.first_port..=config.last_port { result.state(protocol, port) == :free }
-    }
-  }
-
-  if config.first_port == 0 { fail :port_zero }
-  if config.last_port < config.first_port { fail :empty_range }
-  if config.quarantine < 0s { fail :negative_quarantine }
-  for protocol in Protocol.all {
-    if config.timeout(protocol) <= 0s { fail :timeout_not_positive(protocol) }
-  }
-
-  tcp = Pool.new(rules_for(config, :tcp))
-  udp = Pool.new(rules_for(config, :udp))
-  icmp = Pool.new(rules_for(config, :icmp))
-  Table { config, now: MonotonicTime.distant_past(), pools: [tcp, udp, icmp] }
-}
-
-// Makes a table that takes over the entries that were found on the device, as after a restart. Each
-// becomes a mapping, as if it had just had traffic, in the list's order. Every other port begins a
-// full quarantine, since the old table may just have freed it.
-pub fn Table.resume(config: Config, entries: [Entry]) -> Table fails ConfigError | ResumeError
-    uses Device.now {
-  claim (fails ConfigError(_)) == not config.is_valid()
-  claim if fails ConfigError(fault) { config.has_fault(fault) }
-  claim if succeeds { is_valid_up_to(config, entries, entries.size) }
-  claim if fails ResumeError(fault) {
-    any at in 0..entries.size {
-      is_valid_up_to(config, entries, at) and fault_at(config, entries, at) == fault
-    }
-  }
-
-  claim if succeeds {
-    result.config == config and any Device.now() returned time { result.now == time }
-  }
-
-  // It has just the mappings that it was given, and every other port has only begun to rest.
-  claim if succeeds {
-    every entry in entries {
-      result.state(entry.flow.protocol, entry.outer_port) == :mapped(entry.flow.inner(), result.now)
-    }
-  }
-
-  claim if succeeds {
-    every protocol: Protocol {
-      every port in config.first_port..=config.last_port {
-        result.state(protocol, port) == :quarantined(result.now)
-          or any entry in entries { entry.flow.protocol == protocol and entry.outer_port == port }
-      }
-    }
-  }
-
-  claim if succeeds {
-    every protocol: Protocol { result.pool(protocol).is_in_restart_rest(result.now) }
-  }
-
-  // The ports that rest count against nobody, and no host has its own limit.
-  claim if succeeds {
-    result.own_limits.is_empty() and every protocol: Protocol {
-      every port: u16 {
-        if result.state(protocol, port) is :quarantined(_) {
-          result.pool(protocol).last_host(port) is none
-        }
-      }
-    }
-  }
-
-  var table = Table.new(config)
-  now = read_clock(edit table.now)
-  for edit ports in table.pools { ports.advance(now) }
-  for at, entry in entries {
-    invariant is_valid_up_to(config, entries, at)
-    invariant every protocol: Protocol {
-      table.pool(protocol).rules == rules_for(config, protocol)
-        and table.pool(protocol).now() == now
-    }
-
-    invariant every i in 0..at {
-      table.state(entries[i].flow.protocol, entries[i].outer_port)
-        == :mapped(entries[i].flow.inner(), now)
-    }
-
-    invariant every protocol: Protocol {
-      every port: u16 {
-        table.state(protocol, port) is :free | :out_of_range
-          or (table.state(protocol, port) is :mapped(inner, _)
-            and entries[..at].has(Entry { flow: flow_of(inner, protocol), outer_port: port }))
-      }
-    }
-
-    spec pool = table.pool(entry.flow.protocol)
-    prove if pool.port_of(entry.flow.inner()) is some(held) {
-      pool.state(held) == :mapped(entry.flow.inner(), now)
-        and entries[..at].has(Entry { flow: entry.flow, outer_port: held })
-    }
-
-    prove (pool.port_of(entry.flow.inner()) is not none)
-      == any i in 0..at { entries[i].flow == entry.flow }
-    prove (pool.state(entry.outer_port) is :mapped(_, _))
-      == any i in 0..at { share_a_port(entries[i], entry) }
-
-    adopt(edit table.pools[Int(entry.flow.protocol)], entry)
-  }
-
-  for edit ports in table.pools { ports.quarantine_free_ports() }
-  table
-}
-
-// Makes a mapping for an entry that's on the device already.
-fn adopt(edit ports: Pool, entry: Entry) fails ResumeError {
-  if ports.state(entry.outer_port) is :out_of_range { fail :out_of_range(entry) }
-  if ports.state(entry.outer_port) is not :free { fail :shared_port(entry) }
-  if ports.port_of(entry.flow.inner()) is not none { fail :shared_flow(entry) }
-
-  ports.offer(entry.outer_port, entry.flow.inner())
-  ports.confirm(entry.outer_port)
-}
-
-fn rules_for(config: Config, protocol: Protocol) -> Rules {
-  require config.first_port <= config.last_port
-
-  Config { first_port, last_port, quarantine, .. } = config
-  Rules { first_port, last_port, timeout: config.timeout(protocol), quarantine }
-}
 
 // Holds an outer port for a new flow. If none is available, this first evicts the protocol's
 // longest idle mapping, provided that it has reached its timeout. An evicted port rests like any
@@ -1026,23 +820,6 @@ fn Flow.inner(self) -> Endpoint { Endpoint { address: @address, port: @port } }
 
 spec fn Table.pool(self, protocol: Protocol) -> Pool { @pools[Int(protocol)] }
 
-spec fn Config.is_valid(self) -> Bool {
-  0 < @first_port <= @last_port
-    and @quarantine >= 0s
-    and @tcp_timeout > 0s
-    and @udp_timeout > 0s
-    and @icmp_timeout > 0s
-}
-
-spec fn Config.has_fault(self, fault: ConfigError) -> Bool {
-  match fault {
-    :port_zero => @first_port == 0
-    :empty_range => @last_port < @first_port
-    :timeout_not_positive(protocol) => @timeout(protocol) <= 0s
-    :negative_quarantine => @quarantine < 0s
-  }
-}
-
 // The limit that's in force for a host.
 spec fn Table.limit(self, host: Addr, protocol: Protocol) -> u16? {
   if @own_limits.has((host, protocol)) { return @own_limits[(host, protocol)] }
@@ -1084,19 +861,6 @@ spec fn only_aged(before: Pool, after: Pool) -> Bool {
     and identical(after.last_hosts, before.last_hosts)
     and after.charges() == before.charges()
     and every port: u16 { after.state(port) == before.state(port) }
-}
-
-// The first reason, if there is one, to refuse a list for the entry at this position.
-spec fn fault_at(config: Config, entries: [Entry], at: Int) -> ResumeError? {
-  entry = entries[at]
-  if not (config.first_port <= entry.outer_port <= config.last_port) { return :out_of_range(entry) }
-  if any i in 0..at { share_a_port(entries[i], entry) } { return :shared_port(entry) }
-  if any i in 0..at { entries[i].flow == entry.flow } { return :shared_flow(entry) }
-  none
-}
-
-spec fn is_valid_up_to(config: Config, entries: [Entry], end: Int) -> Bool {
-  every at in 0..end { fault_at(config, entries, at) is none }
 }
 
 // Whether the device may have this entry, as far as the table knows.

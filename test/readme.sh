@@ -11,9 +11,10 @@ examples() {
   awk -v heading="$1" -f "$package/test/examples.awk" "$package/README.md" | sed 's#acme/nat#nat#'
 }
 
-mkdir -p "$project/src" "$project/nat/internal"
+mkdir -p "$project/src" "$project/nat/internal" "$project/nat/table"
 cp nat.stet nat.fakes "$project/nat"
 cp internal/*.stet "$project/nat/internal"
+cp table/*.stet "$project/nat/table"
 printf '%s\nfolder nat restricted\n' "$(cat package.stet)" >"$project/package.stet"
 
 cd "$project"
