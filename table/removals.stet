@@ -107,6 +107,7 @@ fn end_mapping(
   proved require ports.state(place.outer_port) is :mapped(_, _) and ports.now() <= now
   claim result == Device.remove returned :removed
   claim Device.remove.calls.size == 1
+  claim ports.rules == old ports.rules and (old ports).now() <= ports.now() <= now
   claim (old ports).state(place.outer_port) is :mapped(inner, _)
     and Device.remove(Entry {
       flow: flow_of(inner, place.protocol),

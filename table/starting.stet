@@ -83,10 +83,8 @@ pub fn Table.resume(config: Config, entries: [Entry]) -> Table fails ConfigError
   for edit ports in table.pools { ports.advance(now) }
   for at, entry in entries {
     invariant is_valid_up_to(config, entries, at)
-    invariant every protocol: Protocol {
-      table.pool(protocol).rules == rules_for(config, protocol)
-        and table.pool(protocol).now() == now
-    }
+    invariant every protocol: Protocol { table.pool(protocol).rules == rules_for(config, protocol) }
+    invariant every ports in table.pools { ports.now() == now }
 
     invariant every i in 0..at {
       table.state(entries[i].flow.protocol, entries[i].outer_port)

@@ -112,7 +112,8 @@ fn flow_of(inner: Endpoint, protocol: Protocol) -> Flow {
 
 fn Flow.inner(self) -> Endpoint { Endpoint { address: @address, port: @port } }
 
-// The terms that the claims above are written in. The other parts use them too.
+// The terms that the claims above are written in. The other parts use them too. Three are
+// `internal` only because check would call them unused, with Table's methods in other files.
 
 spec fn Table.pool(self, protocol: Protocol) -> Pool { @pools[Int(protocol)] }
 
@@ -137,7 +138,7 @@ spec fn waits_for_removals(before: Pool, after: Pool, protocol: Protocol) -> Boo
 }
 
 // An entry counts from any install that didn't certainly fail, until the device says it removed it.
-spec fn Table.tracks_entries(self, before: Table) -> Bool {
+internal spec fn Table.tracks_entries(self, before: Table) -> Bool {
   (every Device.install(entry) returned answer { answer is :failed or @may_have_entry(entry) })
     and every entry: Entry {
       if before.may_have_entry(entry) {
@@ -176,7 +177,7 @@ spec fn rests_from(ports: Pool, port: u16, earliest: MonotonicTime) -> Bool {
     or (ports.state(port) is :offered(_) and ports.rules.quarantine == 0s)
 }
 
-spec fn Table.keeps_offers(self, before: Table) -> Bool {
+internal spec fn Table.keeps_offers(self, before: Table) -> Bool {
   every protocol: Protocol {
     every port: u16 {
       if before.state(protocol, port) is :offered(inner) {
@@ -186,7 +187,7 @@ spec fn Table.keeps_offers(self, before: Table) -> Bool {
   }
 }
 
-spec fn Table.records_no_traffic(self, before: Table) -> Bool {
+internal spec fn Table.records_no_traffic(self, before: Table) -> Bool {
   every protocol: Protocol {
     every port: u16 {
       if @state(protocol, port) is :mapped(_, _) {
