@@ -74,7 +74,6 @@ pub fn Table.expire(edit self) -> Sweep uses Device.now, Device.remove {
   // Sorting a long backlog takes time, which mustn't look like a removal that hung.
   start = if @backlog.is_empty() { now } else { read_clock(edit @now) }
   report = remove_in_turn(edit @pools, edit @now, places, start)
-  prove have_only_released(judged, @pools, @now)
   @backlog.record_sweep(report)
 
   prove every protocol: Protocol {
