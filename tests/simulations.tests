@@ -60,3 +60,22 @@ test "lost calls and replies neither keep a closed mapping alive nor leak its po
   expect table.expire() == Sweep { expired: 0, unremoved: 0 } and Device.entries().is_empty()
   expect open(edit table, flow_from(7)) != open(edit table, flow_from(8))
 }
+
+test "calls that are refused as well as lost neither double an entry nor leave one" {
+  var table = table_of(2, quarantine: 0s)
+  Device.script_installs([:works, :refuses])
+  Device.script_removals([:refuses])
+
+  simulate(except: [:late_request], () => {
+    for host in 1..=6 {
+      _ = open(edit table, flow_from(host)) catch _ { 0 }
+      expect_no_clashes(Device.entries())
+      Device.advance(20s)
+    }
+  })
+
+  // The first of these sweeps may get the scripted refusal.
+  Device.advance(30s)
+  _ = table.expire()
+  expect table.expire().unremoved == 0 and Device.entries().is_empty()
+}
