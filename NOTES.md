@@ -39,8 +39,11 @@ None.
 - A request whose eviction fails is refused, even if a port left quarantine while it waited. If the
   eviction works, it can have that port.
 - A flow has at most one offer or mapping, and is refused a second.
-- A flow that only has an offer, or an entry that's awaiting removal, has no mapping to close. Its
-  offer stays open, and its entry is left for `expire`.
+- A request that's refused with `awaiting_removal` changes nothing. After an install that `failed`,
+  the flow can ask again at once, as it can after a close whose removal worked.
+- Closing a flow that has no mapping returns none, changes nothing and doesn't call the device. So
+  an offer stays open, and an entry that's awaiting removal is left for `expire`.
+- While a sweep has time, a removal that fails or gets no answer doesn't stop it.
 - A sweep never counts a closed mapping as `expired`, even if it's the one to get the entry removed.
   Until the entry is gone, it counts as `unremoved`.
 - A removal that doesn't work has asked the device in vain, whether it was a sweep's, a close's or
@@ -61,7 +64,10 @@ None.
   has its own count and limit, and the second is listed as IPv6.
 - A host's own limit may be above or below the config's, and is kept even while the host has no
   ports. Clearing one that was never set does nothing.
-- The wait that comes with `at_limit` goes by the host's ports and limit as they are then. It doesn't
-  promise that a port will be available afterward.
+- The wait that comes with `at_limit` is how long until enough of the host's ports have rested to
+  bring it below its limit as it is then, or none if they aren't enough. It doesn't promise that a
+  port will be available afterward. A host that's below its limit may evict any host's mapping.
+- `usage` and `hosts` don't count as traffic or end anything, and `hosts` leaves out a host that has
+  no ports.
 - A config with several faults is refused for the first of these: port 0, an empty range, a negative
   quarantine, and a timeout of 0 or less for TCP, UDP or ICMP.

@@ -13,7 +13,8 @@ const first_time =
   MonotonicTime.distant_past() + (MonotonicTime.distant_future() - MonotonicTime.distant_past()) / 2
 
 pub shared type FakeDevice {
-  // How far the clock moves during each call that installs or removes an entry, or tries to.
+  // How far the clock moves during each call that installs or removes an entry, or tries to. The
+  // call doesn't really wait, so a time limit ignores this.
   pub latency: Duration = 0s,
   time: MonotonicTime = first_time,
   // For each entry that's on the device, the number of each install that put it there.

@@ -1,5 +1,6 @@
 #!/bin/sh
 # Runs README.md's first example and its tests in a user's project, where the package has no grants.
+# The example has to print just what README.md shows.
 # A restricted folder stands in for `stet add`, which takes minutes.
 set -eu
 
@@ -8,7 +9,8 @@ project=$(mktemp -d)
 trap 'rm -rf "$project"' EXIT
 
 examples() {
-  awk -v heading="$1" -f "$package/test/examples.awk" "$package/README.md" | sed 's#acme/nat#nat#'
+  awk -v heading="$1" -v language="${2:-}" -f "$package/test/examples.awk" "$package/README.md" |
+    sed 's#acme/nat#nat#'
 }
 
 mkdir -p "$project/src" "$project/nat/internal" "$project/nat/table"
@@ -21,4 +23,6 @@ cd "$project"
 examples '## Using it' >src/main.stet
 examples '## Testing your daemon' >src/main.tests
 stet test --thorough
-stet run src/main.stet | grep 'tun0: forward port 1024 to 10.0.0.2'
+examples '## Using it' text >expected.txt
+stet run src/main.stet >printed.txt
+diff expected.txt printed.txt
